@@ -1,0 +1,57 @@
+// Reads one line of a log. README.md describes the format.
+
+// What a thread can do. `verb` is how a report says it.
+pub table Action | verb: Str       | may_be_named: Bool = false {
+  spawn          | "starts"        | true
+  join           | "joins"
+  new            | "creates"       | true
+  free           | "frees"
+  read           | "reads"
+  write          | "writes"
+  lock           | "locks"
+  unlock         | "unlocks"
+  send           | "sends to"      | true
+  recv           | "receives from" | true
+}
+
+// An event as its line spells it. `thread` and `target` only mean something within one log.
+// `name` is the name of a new thread or object, or the id of a message, and may be empty.
+pub data Step { thread: Str, action: Action, target: Str, name: Str, place: Str }
+
+pub type Entry = blank | passed | failed(message: Text) | step(Step)
+
+pub table Malformed | message: Str {
+  not_utf8          | "the line isn't UTF-8"
+  not_an_event      | "expected THREAD ACTION TARGET @ PLACE, or pass, or fail"
+  unknown_action    | "the action isn't spawn, join, new, free, read, write, lock, unlock, send or recv"
+  extra_words       | "there are too many words before the @"
+  no_place          | "the event has no @ PLACE, which is needed to find it in other runs"
+}
+
+pub fn parse(line: [u8]) -> Entry {
+  trimmed = line.trim()
+  if trimmed.is_empty() or trimmed.starts_with("#") { return :blank }
+  if trimmed == "pass".bytes { return :passed }
+
+  // A dying program may print anything, and that mustn't cost us its run.
+  if trimmed.words().first() == "fail".bytes {
+    return :failed(trimmed["fail".size..].trim().utf8_lossy())
+  }
+
+  :step(parse_step(trimmed.utf8() else fail Malformed.not_utf8))
+}
+
+fn parse_step(line: Str) -> Step {
+  (head, tail) = line.cut('@')
+  var words = head.words()
+  thread = words.next() else fail Malformed.not_an_event
+  action_word = words.next() else fail Malformed.not_an_event
+  action = Action.from_name(action_word) else fail Malformed.unknown_action
+  target = words.next() else fail Malformed.not_an_event
+  name = if action.may_be_named { words.next() else "" } else { "" }
+  if words.next() is not none { fail Malformed.extra_words }
+
+  place = (tail else "").trim()
+  if place.is_empty() { fail Malformed.no_place }
+  Step { thread, action, target, name, place }
+}
