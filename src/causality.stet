@@ -1,0 +1,93 @@
+// Which events of one run are forced to come before which others, kept as vector clocks.
+// Events are numbered in the order they're added, and threads by small numbers.
+
+// An event comes after every event of thread t whose number is below `clock[t]`.
+type Clock = List<Size>
+
+// An event shares its predecessor's clock unless it hears from another thread, so a clock's entry
+// for the event's own thread is out of date, and isn't used.
+type Stamp { thread: Size, clock: Size }
+
+pub type Causality { stamps: List<Stamp> = [], clocks: List<Clock> = [] }
+  claim every stamp in @stamps { stamp.clock < @clocks.size }
+
+pub fn Causality.new() -> Causality { Causality {} }
+
+pub fn Causality.event_count(self) -> Size { @stamps.size }
+
+pub fn Causality.thread_of(self, event: Size) -> Size {
+  require event < @event_count()
+
+  @stamps[event].thread
+}
+
+// Returns true if `later` can't happen until `earlier` has, or is the same event.
+pub fn Causality.forces(self, earlier: Size, later: Size) -> Bool {
+  require earlier < @event_count(), later < @event_count()
+
+  earlier < @horizon(later, @thread_of(earlier))
+}
+
+// Adds an event of `thread`. `previous` is that thread's last event, or else the one that started
+// it. `source` is the send that the event receives, or the end of the thread that it joins.
+pub fn Causality.add(edit self, thread: Size, previous: Size?, source: Size?) -> Size {
+  require previous is not some(event) or event < @event_count()
+  require source is not some(event) or event < @event_count()
+  claim result == (old self).event_count() and @event_count() == result + 1
+  claim @thread_of(result) == thread and @forces(result, result)
+
+  // The new event comes after its own thread's events, after whatever its two causes come after,
+  // and after nothing else. So a chain of causes is followed however long it is.
+  claim every earlier in 0..result {
+    @forces(earlier, result)
+      == ((old self).thread_of(earlier) == thread
+        or (previous is some(cause) and (old self).forces(earlier, cause))
+        or (source is some(cause) and (old self).forces(earlier, cause)))
+  }
+
+  // What was settled stays settled.
+  claim every earlier in 0..result {
+    every later in 0..result { @forces(earlier, later) == (old self).forces(earlier, later) }
+  }
+
+  if source is none and previous is some(event) and @thread_of(event) == thread {
+    @stamps.push(@stamps[event])
+  } else {
+    @clocks.push(merged(@clock_after(previous), @clock_after(source)))
+    @stamps.push(Stamp { thread, clock: @clocks.size - 1 })
+  }
+
+  @stamps.size - 1
+}
+
+// The events of `thread` with numbers below this are forced to come no later than `event`.
+fn Causality.horizon(self, event: Size, thread: Size) -> Size {
+  require event < @event_count()
+
+  stamp = @stamps[event]
+  if stamp.thread == thread { event + 1 } else { entry(@clocks[stamp.clock], thread) }
+}
+
+// Returns the whole clock of a cause, with its own thread's entry up to date.
+fn Causality.clock_after(self, cause: Size?) -> Clock {
+  require cause is not some(event) or event < @event_count()
+  claim every thread: Size {
+    entry(result, thread) == if cause is some(event) { @horizon(event, thread) } else { 0 }
+  }
+
+  event = cause else return []
+  stamp = @stamps[event]
+  size = max(@clocks[stamp.clock].size, stamp.thread + 1)
+  List.filled_by(size, thread => @horizon(event, thread))
+}
+
+// A clock ends at the last thread that it has heard from.
+fn entry(clock: [Size], thread: Size) -> Size { clock.get(thread) else 0 }
+
+fn merged(a: [Size], b: [Size]) -> Clock {
+  claim every thread: Size {
+    entry(result, thread) == max(entry(a, thread), entry(b, thread))
+  }
+
+  List.filled_by(max(a.size, b.size), thread => max(entry(a, thread), entry(b, thread)))
+}
