@@ -1,0 +1,148 @@
+// Rebuilds a run from its log. The log's own numbers for threads and objects go no further.
+import ./catalog { Catalog, ObjectId, Origin, PlaceId, Series, Target, ThreadId, intern }
+import ./entries { Action, Step }
+import ./runs { Event, History, Run, Track, Verdict }
+
+pub data BadLog { line: Int?, message: Text }
+
+table Impossible | message: Str {
+  unknown_thread | "no earlier line spawns this thread, so it can't be matched with other runs"
+  after_join     | "this thread has already been joined"
+  own_thread     | "a thread can't spawn or join itself"
+}
+
+type Thread { id: ThreadId, is_joined: Bool = false }
+type Object { created_as: ObjectId? }
+
+type Rebuilder {
+  verdict: Verdict? = none,
+  verdict_line: Int = 0,
+  history: History = History {},
+  threads: List<Thread> = [],
+  objects: List<Object> = [],
+  // What the log's numbers stand for just now. A spawn or a new may use one again.
+  thread_numbers: Map<Text, Size> = Map(),
+  object_numbers: Map<Text, Size> = Map(),
+  creation_counts: Map<(ThreadId, Action, Text), Int> = Map(),
+  undeclared_uses: Map<(ThreadId, Action, PlaceId), Set<Size>> = Map(),
+}
+
+pub fn rebuild(edit catalog: Catalog, name: Str, log: [u8]) -> Run {
+  byte_order_mark: [u8] = [0xef, 0xbb, 0xbf]
+  var rebuilder = Rebuilder {}, line_number = 0
+  for line in (log.strip_prefix(byte_order_mark) else log).split('\n') {
+    line_number += 1
+    rebuilder.read_line(edit catalog, line_number, line) catch e {
+      message = match e {
+        entries.Malformed(problem) => problem.message
+        Impossible(problem) => problem.message
+      }
+
+      fail BadLog { line: line_number, message }
+    }
+  }
+
+  verdict = rebuilder.verdict else fail BadLog {
+    line: none,
+    message: "there's no pass or fail line, so the log may be cut short",
+  }
+
+  Run { name, verdict, verdict_line: rebuilder.verdict_line, history: take rebuilder.history }
+}
+
+fn Rebuilder.has_failed(self) -> Bool { @verdict is some(:failed(_)) }
+
+fn Rebuilder.read_line(edit self, edit catalog: Catalog, line_number: Int, line: [u8]) {
+  // Once the run has failed, no line changes anything, or is even an error.
+  claim if (old self).has_failed() {
+    succeeds and identical(self, old self) and identical(catalog, old catalog)
+  }
+
+  if @has_failed() { return }
+  match entries.parse(line) {
+    :blank => {}
+    :passed => (@verdict, @verdict_line) = (:passed, line_number)
+    :failed(message) => (@verdict, @verdict_line) = (:failed(message), line_number)
+    :step(step) => @add_event(edit catalog, line_number, step)
+  }
+}
+
+fn Rebuilder.add_event(edit self, edit catalog: Catalog, line: Int, step: Step) {
+  if @threads.is_empty() {
+    @add_thread(step.thread, catalog.thread_id(Origin { creator: none, label: "main", nth: 1 }))
+  }
+
+  actor = @find_thread(step.thread)
+  if @threads[actor].is_joined { fail Impossible.after_join }
+  if step.action is :spawn | :join and step.target == step.thread { fail Impossible.own_thread }
+
+  thread = @threads[actor].id
+  place = catalog.place_id(step.place)
+  event = @history.events.size
+  var object: Size? = none, source: Size? = none
+  target: Target = match step.action {
+    :spawn => {
+      child = catalog.thread_id(@next_origin(thread, step))
+      @add_thread(step.target, child)
+      @history.frontiers[child] = event
+      :thread(child)
+    }
+    :join => {
+      joined = @find_thread(step.target)
+      @threads[joined].is_joined = true
+      source = @history.frontiers[@threads[joined].id]
+      :thread(@threads[joined].id)
+    }
+    :new => {
+      id = catalog.object_id(@next_origin(thread, step))
+      object = @add_object(step.target, id)
+      :created(id)
+    }
+    :free | :read | :write | :lock | :unlock | :send | :recv => {
+      used = @object_numbers.get(step.target) else @add_object(step.target, none)
+      object = used
+      @identify(used, thread, step.action, place)
+    }
+  }
+
+  series = catalog.series_id(Series { thread, action: step.action, place, target })
+  @history.events.push(Event { line, series })
+  @history.tracks.get_or_insert(series, Track { object, events: [] }).events.push(event)
+  previous: Size? = @history.frontiers.get(thread)
+  @history.frontiers[thread] = @history.order.add(actor, previous, source)
+}
+
+fn Rebuilder.find_thread(self, number: Str) -> Size {
+  @thread_numbers.get(number) else fail Impossible.unknown_thread
+}
+
+fn Rebuilder.add_thread(edit self, number: Str, id: ThreadId) {
+  @thread_numbers[number] = @threads.size
+  @threads.push(Thread { id })
+}
+
+fn Rebuilder.add_object(edit self, number: Str, created_as: ObjectId?) -> Size {
+  @object_numbers[number] = @objects.size
+  @objects.push(Object { created_as })
+  @objects.size - 1
+}
+
+// Counting each label apart keeps an extra thread or object of one kind from shifting the others.
+fn Rebuilder.next_origin(edit self, creator: ThreadId, step: Step) -> Origin {
+  label: Text = if step.name.is_empty() { "({step.place})" } else { step.name }
+  edit count = @creation_counts.get_or_insert((creator, step.action, label), 0)
+  count += 1
+  Origin { creator, label, nth: count }
+}
+
+fn Rebuilder.identify(
+  edit self,
+  object: Size,
+  thread: ThreadId,
+  action: Action,
+  place: PlaceId,
+) -> Target {
+  if @objects[object].created_as is some(id) { return :created(id) }
+  edit used = @undeclared_uses.get_or_insert((thread, action, place), Set())
+  :undeclared(intern(edit used, object) + 1)
+}

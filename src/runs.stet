@@ -1,0 +1,23 @@
+// One run of the test, up to its first failure. Events and objects are numbered in the order that
+// they appear.
+import ./catalog { SeriesId, ThreadId }
+import ./causality { Causality }
+
+pub type Verdict = passed | failed(message: Text)
+
+pub data Event { line: Int, series: SeriesId }
+
+// A series' events in one run, and the object that they touch. A spawn or a join touches none.
+pub data Track { object: Size?, events: List<Size> }
+
+pub data History {
+  events: List<Event> = [],
+  order: Causality = Causality(),
+  tracks: Map<SeriesId, Track> = Map(),
+  // Each thread's last event, or the one that started it if it has done nothing.
+  frontiers: Map<ThreadId, Size> = Map(),
+}
+
+pub data Run { name: Text, verdict: Verdict, verdict_line: Int, history: History }
+
+pub fn Run.has_failed(self) -> Bool { @verdict is :failed(_) }
