@@ -9,10 +9,15 @@ table Impossible | message: Str {
   unknown_thread | "no earlier line spawns this thread, so it can't be matched with other runs"
   after_join     | "this thread has already been joined"
   own_thread     | "a thread can't spawn or join itself"
+  lock_is_held   | "another thread still holds this lock"
+  lock_not_held  | "this thread doesn't hold the lock"
+  not_sent       | "no earlier line sends this message, or it has already been received"
 }
 
 type Thread { id: ThreadId, is_joined: Bool = false }
-type Object { created_as: ObjectId? }
+
+// `holds` has the holder once for each time that it has taken the lock, since locks may nest.
+type Object { created_as: ObjectId?, holds: List<ThreadId> = [] }
 
 type Rebuilder {
   verdict: Verdict? = none,
@@ -25,6 +30,8 @@ type Rebuilder {
   object_numbers: Map<Text, Size> = Map(),
   creation_counts: Map<(ThreadId, Action, Text), Int> = Map(),
   undeclared_uses: Map<(ThreadId, Action, PlaceId), Set<Size>> = Map(),
+  // The sends that haven't been received, oldest first, by channel and message id.
+  in_flight: Map<(Size, Text), Deque<Size>> = Map(),
 }
 
 pub fn rebuild(edit catalog: Catalog, name: Str, log: [u8]) -> Run {
@@ -101,6 +108,7 @@ fn Rebuilder.add_event(edit self, edit catalog: Catalog, line: Int, step: Step) 
     :free | :read | :write | :lock | :unlock | :send | :recv => {
       used = @object_numbers.get(step.target) else @add_object(step.target, none)
       object = used
+      source = @synchronize(used, thread, step, event)
       @identify(used, thread, step.action, place)
     }
   }
@@ -110,6 +118,33 @@ fn Rebuilder.add_event(edit self, edit catalog: Catalog, line: Int, step: Step) 
   @history.tracks.get_or_insert(series, Track { object, events: [] }).events.push(event)
   previous: Size? = @history.frontiers.get(thread)
   @history.frontiers[thread] = @history.order.add(actor, previous, source)
+}
+
+// Follows locks and messages, and returns the send that the event receives, if any. A lock forces
+// no order, since either thread might have taken it first.
+fn Rebuilder.synchronize(
+  edit self,
+  object: Size,
+  thread: ThreadId,
+  step: Step,
+  event: Size,
+) -> Size? {
+  edit holds = @objects[object].holds
+  match step.action {
+    :lock => {
+      if holds.last() is some(holder) and holder != thread { fail Impossible.lock_is_held }
+      holds.push(thread)
+    }
+    :unlock => if holds.pop() != thread { fail Impossible.lock_not_held }
+    :send => @in_flight.get_or_insert((object, step.name), Deque()).push_back(event)
+    :recv => {
+      edit sends = @in_flight.get((object, step.name)) else fail Impossible.not_sent
+      return sends.pop_front() else fail Impossible.not_sent
+    }
+    :spawn | :join | :new | :free | :read | :write => {}
+  }
+
+  none
 }
 
 fn Rebuilder.find_thread(self, number: Str) -> Size {

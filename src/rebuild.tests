@@ -85,3 +85,31 @@ test "a log that can't be a whole run is refused" {
   expect refusal("1 spawn 2; 1 join 2; 2 read x; pass") == "3: {Impossible.after_join.message}"
   expect refusal(each("1 spawn 1", "1 join 1")) == "1: {Impossible.own_thread.message}"
 }
+
+test "a message forces order, and a lock doesn't" {
+  sent = rebuilt("1 spawn 2; 1 write x; 1 send q; 2 recv q; 2 read x; pass")
+  expect sent.history.order.forces(1, 4)
+
+  locked = rebuilt("1 spawn 2; 1 lock m; 1 write x; 1 unlock m; 2 lock m; 2 read x; pass")
+  expect not locked.history.order.forces(2, 5)
+}
+
+test "messages arrive oldest first, unless they have ids" {
+  plain = rebuilt("1 spawn 2; 1 send q; 1 send q; 2 recv q; pass").history.order
+  expect plain.forces(1, 3) and not plain.forces(2, 3)
+  expect rebuilt("1 spawn 2; 1 send q a; 1 send q b; 2 recv q b; pass").history.order.forces(2, 3)
+}
+
+test "a lock may nest, but has one holder" {
+  start = "1 spawn 2; 1 lock m; 1 lock m; 1 unlock m"
+  expect refusal("{start}; 1 unlock m; 2 lock m; pass") == "accepted"
+  expect refusal("{start}; 2 lock m") == "5: {Impossible.lock_is_held.message}"
+  expect refusal("{start}; 2 unlock m") == "5: {Impossible.lock_not_held.message}"
+  expect refusal("1 unlock m") == "1: {Impossible.lock_not_held.message}"
+}
+
+test "a message is received once, after it's sent" {
+  not_sent = Impossible.not_sent.message
+  expect refusal("1 send q a; {each("1 recv q b", "1 recv r a", "1 recv q")}") == "2: {not_sent}"
+  expect refusal("1 send q; 1 recv q; 1 recv q") == "3: {not_sent}"
+}
