@@ -19,6 +19,9 @@ pub type Target = thread(ThreadId) | created(ObjectId) | undeclared(nth: Int)
 // if they have the same position in the same series.
 pub data Series { thread: ThreadId, action: Action, place: PlaceId, target: Target }
 
+// One of a series' events, counting from 0.
+pub data Operation { series: SeriesId, index: Size }
+
 // Ids count up from 0 in the order that things are first seen.
 pub type Catalog {
   threads: Set<Origin> = Set(),

@@ -1,6 +1,6 @@
 // One run of the test, up to its first failure. Events and objects are numbered in the order that
 // they appear.
-import ./catalog { SeriesId, ThreadId }
+import ./catalog { Catalog, Operation, SeriesId, ThreadId }
 import ./causality { Causality }
 
 pub type Verdict = passed | failed(message: Text)
@@ -21,3 +21,17 @@ pub data History {
 pub data Run { name: Text, verdict: Verdict, verdict_line: Int, history: History }
 
 pub fn Run.has_failed(self) -> Bool { @verdict is :failed(_) }
+
+// Returns the event that corresponds to an operation, if it happened in this run.
+pub fn Run.event_of(self, operation: Operation) -> Size? {
+  track = try @history.tracks.get(operation.series)
+  track.events.get(operation.index)
+}
+
+// Returns the last event that anything more from `thread` would have to follow. If the thread was
+// never started, that's how far its nearest creator got.
+pub fn Run.frontier(self, catalog: Catalog, thread: ThreadId) -> Size? {
+  var next = thread
+  while not @history.frontiers.has(next) { next = try catalog.creator(next) }
+  @history.frontiers[next]
+}

@@ -1,0 +1,137 @@
+// What the runs say about one ordering. Only `weigh` can make the Evidence that a report shows.
+import ./catalog { Catalog, Operation }
+import ./runs { Run }
+
+// A run has this ordering if `first` happens in it with no earlier `second`.
+pub data Ordering { first: Operation, second: Operation }
+
+pub type Observation =
+  | in_order      // first, and then second
+  | first_alone   // first, and the run ended without second
+  | reversed      // second, and then first
+  | second_alone  // second, and the run ended without first
+  | silent        // the run says nothing about their order
+
+pub data Tally {
+  in_order: Size = 0,
+  first_alone: Size = 0,
+  reversed: Size = 0,
+  second_alone: Size = 0,
+  silent: Size = 0,
+}
+
+pub fn Tally.with_ordering(self) -> Int { @in_order + @first_alone }
+
+pub fn Tally.with_opposite(self) -> Int { @reversed + @second_alone }
+
+pub fn Tally.total(self) -> Int { @with_ordering() + @with_opposite() + @silent }
+
+pub type Evidence {
+  pub readonly ordering: Ordering,
+  pub readonly failing: Tally,
+  pub readonly passing: Tally,
+}
+
+// Of all the ways to pair a failing run with a passing one, this is how many the ordering tells
+// apart rightly, less how many it tells apart wrongly. A silent run is in neither, so an ordering
+// that few runs speak of can't score well.
+pub fn Evidence.separation(self) -> Int {
+  @failing.with_ordering() * @passing.with_opposite()
+    - @failing.with_opposite() * @passing.with_ordering()
+}
+
+// Returns none unless the two operations are free to race in every run that has both.
+pub fn weigh(catalog: Catalog, runs: [Run], ordering: Ordering) -> Evidence? {
+  claim (result is none) == runs.any(run => is_forced(run, ordering))
+  claim if result is some(evidence) {
+    evidence.ordering == ordering
+      and is_true_count(evidence.failing, catalog, runs, ordering, true)
+      and is_true_count(evidence.passing, catalog, runs, ordering, false)
+  }
+
+  // No run is dropped or counted twice.
+  claim if result is some(evidence) {
+    evidence.failing.total() == runs.count(run => run.has_failed())
+      and evidence.passing.total() == runs.count(run => not run.has_failed())
+  }
+
+  if runs.any(run => is_forced(run, ordering)) { return none }
+  Evidence {
+    ordering,
+    failing: tally(catalog, runs, ordering, true),
+    passing: tally(catalog, runs, ordering, false),
+  }
+}
+
+fn tally(catalog: Catalog, runs: [Run], ordering: Ordering, has_failed: Bool) -> Tally {
+  claim result.total() == runs.count(run => run.has_failed() == has_failed)
+  claim is_true_count(result, catalog, runs, ordering, has_failed)
+
+  var counts = Tally {}
+  for run in runs {
+    if run.has_failed() != has_failed { continue }
+    match observe(catalog, run, ordering) {
+      :in_order => counts.in_order += 1
+      :first_alone => counts.first_alone += 1
+      :reversed => counts.reversed += 1
+      :second_alone => counts.second_alone += 1
+      :silent => counts.silent += 1
+    }
+  }
+
+  counts
+}
+
+spec fn is_true_count(
+  counts: Tally,
+  catalog: Catalog,
+  runs: [Run],
+  ordering: Ordering,
+  has_failed: Bool,
+) -> Bool {
+  every seen: Observation {
+    counts.of(seen) == runs.count(
+      run => run.has_failed() == has_failed and observe(catalog, run, ordering) == seen
+    )
+  }
+}
+
+spec fn Tally.of(self, seen: Observation) -> Int {
+  match seen {
+    :in_order => @in_order
+    :first_alone => @first_alone
+    :reversed => @reversed
+    :second_alone => @second_alone
+    :silent => @silent
+  }
+}
+
+fn is_forced(run: Run, ordering: Ordering) -> Bool {
+  first = run.event_of(ordering.first) else return false
+  second = run.event_of(ordering.second) else return false
+  run.history.order.forces(first, second) or run.history.order.forces(second, first)
+}
+
+pub fn observe(catalog: Catalog, run: Run, ordering: Ordering) -> Observation {
+  if run.history.tracks.get(ordering.first.series) is some(a)
+      and run.history.tracks.get(ordering.second.series) is some(b)
+      and a.object != b.object {
+    return :silent
+  }
+
+  match (run.event_of(ordering.first), run.event_of(ordering.second)) {
+    (some(first), some(second)) => if first < second { :in_order } else { :reversed }
+    (some(first), none) => {
+      frontier = run.frontier(catalog, catalog.series(ordering.second.series).thread)
+      if is_blameless(run, first, frontier) { :silent } else { :first_alone }
+    }
+    (none, some(_)) => :second_alone
+    (none, none) => :silent
+  }
+}
+
+// An event can't be blamed for getting ahead of a thread that was forced to wait for it. In a
+// passing run it still counts, since there it can only weaken the case.
+pub fn is_blameless(run: Run, event: Size, other_frontier: Size?) -> Bool {
+  run.has_failed() and other_frontier is some(last) and run.history.order.forces(event, last)
+}
