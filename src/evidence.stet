@@ -113,12 +113,7 @@ fn is_forced(run: Run, ordering: Ordering) -> Bool {
 }
 
 pub fn observe(catalog: Catalog, run: Run, ordering: Ordering) -> Observation {
-  if run.history.tracks.get(ordering.first.series) is some(a)
-      and run.history.tracks.get(ordering.second.series) is some(b)
-      and a.object != b.object {
-    return :silent
-  }
-
+  if run.touch_different_objects(ordering.first.series, ordering.second.series) { return :silent }
   match (run.event_of(ordering.first), run.event_of(ordering.second)) {
     (some(first), some(second)) => if first < second { :in_order } else { :reversed }
     (some(first), none) => {

@@ -3,6 +3,8 @@
 import ./catalog { Catalog, Operation, SeriesId, ThreadId }
 import ./causality { Causality }
 
+const no_events: [Size] = []
+
 pub type Verdict = passed | failed(message: Text)
 
 pub data Event { line: Int, series: SeriesId }
@@ -24,8 +26,18 @@ pub fn Run.has_failed(self) -> Bool { @verdict is :failed(_) }
 
 // Returns the event that corresponds to an operation, if it happened in this run.
 pub fn Run.event_of(self, operation: Operation) -> Size? {
-  track = try @history.tracks.get(operation.series)
-  track.events.get(operation.index)
+  @events_of(operation.series).get(operation.index)
+}
+
+pub fn Run.events_of(self, series: SeriesId) -> [Size] {
+  if @history.tracks.get(series) is some(track) { track.events } else { no_events }
+}
+
+// Series whose objects were never declared may meet in some runs and not in others.
+pub fn Run.touch_different_objects(self, a: SeriesId, b: SeriesId) -> Bool {
+  @history.tracks.get(a) is some(one)
+    and @history.tracks.get(b) is some(other)
+    and one.object != other.object
 }
 
 // Returns the last event that anything more from `thread` would have to follow. If the thread was

@@ -1,0 +1,40 @@
+import ./helpers { study_of }
+
+type Move = read_x | write_x | write_y | signal
+
+// Thread 2 reads and thread 3 writes.
+fn short_log(moves: [Move], has_failed: Bool) -> Text {
+  lines = moves.map(move => match move {
+    :read_x => "2 read x; "
+    :write_x => "3 write x; "
+    :write_y => "3 write y; "
+    :signal => "2 send q; 3 recv q; "
+  })
+
+  "1 spawn 2; 1 spawn 3; {lines.join("")}{if has_failed { "fail" } else { "pass" }}"
+}
+
+test "proposes just the orderings that asking each run would" (drawn: List<(List<Move>, Bool)>) {
+  sample = short_log([:write_x, :read_x], false)
+  study = study_of([sample] + drawn.map(((moves, has_failed)) => short_log(moves, has_failed)))
+  events = study.runs[0].history.events
+  (writes, reads) = (events[2].series, events[3].series)
+  var proposed = Map<Ordering, Int>()
+  sweep(study.catalog, study.runs, reads, writes, (ordering, separation) => {
+    proposed[ordering] = separation
+  })
+
+  longest = study.runs.map(run => run.history.events.size).max() else 0
+  for read_index in 0..longest {
+    for write_index in 0..longest {
+      ordering = Ordering {
+        first: Operation { series: reads, index: read_index },
+        second: Operation { series: writes, index: write_index },
+      }
+
+      found = evidence.weigh(study.catalog, study.runs, ordering) else continue
+      is_suspect = found.separation() > 0 and found.passing.reversed > 0
+      expect proposed.get(ordering) == if is_suspect { some(found.separation()) } else { none }
+    }
+  }
+}
