@@ -48,6 +48,10 @@ pub fn Catalog.series_id(edit self, series: Series) -> SeriesId {
   SeriesId(intern(edit @all_series, series))
 }
 
+pub fn Catalog.series_ids(self) -> List<SeriesId> {
+  List.filled_by(@all_series.size, id => SeriesId(id))
+}
+
 pub fn Catalog.series(self, id: SeriesId) -> Series { @all_series.key_at(Int(id)) }
 
 pub fn Catalog.place(self, id: PlaceId) -> Str { @places.key_at(Int(id)) }

@@ -1,0 +1,86 @@
+// Finds the orderings that best separate the failing runs from the passing ones.
+import ./catalog { Catalog, PlaceId, SeriesId }
+import ./entries { Action }
+import ./evidence { Evidence, weigh }
+import ./runs { Run }
+import ./sweep { sweep }
+
+// Whether it can matter which of two actions on one object comes first.
+table conflicts(a: Action, b: Action) -> Bool {
+  :spawn or :join or :new | _                       => false
+  _                       | :spawn or :join or :new => false
+  :free                   | _                       => true
+  _                       | :free                   => true
+  :write                  | :read or :write         => true
+  :read                   | :write                  => true
+  :lock                   | :lock                   => true
+  :send                   | :send                   => true
+  :recv                   | :recv                   => true
+  _                       | _                       => false
+}
+
+claim every a: Action {
+  every b: Action { conflicts(a, b) == conflicts(b, a) }
+}
+
+// One bug shows up again in each turn of a loop, and in each thread that runs the same code. So the
+// orderings between the same two sites make one finding.
+data Site { action: Action, place: PlaceId }
+
+// The series that touch each object of one run.
+type Users = Map<Size, List<SeriesId>>
+
+// Returns the best ordering for each pair of sites, best first.
+pub fn rank(catalog: Catalog, runs: [Run]) -> List<Evidence> {
+  users = runs.map(run => if run.has_failed() { Users() } else { users_of(run) })
+  var best = Map<(Site, Site), Evidence>()
+  for first in catalog.series_ids() {
+    for second in rivals_of(catalog, runs, users, first) {
+      sites = (site_of(catalog, first), site_of(catalog, second))
+      var to_beat = best.get(sites)?.separation() else 0
+      sweep(catalog, runs, first, second, (ordering, separation) => {
+        if separation > to_beat and weigh(catalog, runs, ordering) is some(found) {
+          best[sites] = found
+          to_beat = separation
+        }
+      })
+    }
+  }
+
+  // Taking a lock and the work that it guards often tie, and the work says more.
+  best.values().sorted_by(found => {
+    first = found.ordering.first.series
+    (-found.separation(), catalog.series(first).action is :lock, Int(first))
+  })
+}
+
+fn site_of(catalog: Catalog, id: SeriesId) -> Site {
+  series = catalog.series(id)
+  Site { action: series.action, place: series.place }
+}
+
+fn users_of(run: Run) -> Users {
+  var users = Users()
+  for series, track in run.history.tracks {
+    if track.object is some(object) { users.get_or_insert(object, []).push(series) }
+  }
+
+  users
+}
+
+// Returns the other threads' series that conflict with this one on an object of some passing run.
+fn rivals_of(catalog: Catalog, runs: [Run], users: [Users], id: SeriesId) -> List<SeriesId> {
+  var met = Set<SeriesId>()
+  for index, run in runs {
+    if run.history.tracks.get(id)?.object is some(object)
+        and users[index].get(object) is some(others) {
+      met.extend(others)
+    }
+  }
+
+  series = catalog.series(id)
+  met.into_list().sorted().filter(other_id => {
+    other = catalog.series(other_id)
+    other.thread != series.thread and conflicts(series.action, other.action)
+  })
+}

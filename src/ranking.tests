@@ -1,0 +1,81 @@
+import ./catalog { Operation }
+import ./helpers { study_of }
+
+// Ranks runs that each begin by starting threads 2 and 3. A finding is written as the action, the
+// place and the position of its two operations, and then its separation.
+fn findings(shorts: List<Text>) -> List<Text> {
+  study = study_of(shorts.map(short => "1 spawn 2; 1 spawn 3; {short}"))
+  rank(study.catalog, study.runs).map(found => {
+    first = brief(study.catalog, found.ordering.first)
+    "{first} < {brief(study.catalog, found.ordering.second)}: {found.separation()}"
+  })
+}
+
+fn brief(known: Catalog, operation: Operation) -> Text {
+  series = known.series(operation.series)
+  "{series.action.name} {known.place(series.place)}{operation.index}"
+}
+
+test "the order that breaks it outranks one that only goes with it" {
+  (good, bad) = ("2 write x @ a; 3 read x @ b", "3 read x @ b; 2 write x @ a")
+  (early, late) = ("2 send q @ c; 3 send q @ d", "3 send q @ d; 2 send q @ c")
+  expect findings(["{early}; {good}; pass", "{late}; {good}; pass", "{late}; {bad}; fail"])
+    == ["read b0 < write a0: 2", "send d0 < send c0: 1"]
+}
+
+test "a read that fails before the write can happen is found" {
+  expect findings(["2 write x; 3 read x; pass", "3 read x; fail"]) == ["read p0 < write p0: 1"]
+}
+
+test "a use after free is found" {
+  expect findings(["2 lock x; 3 free x; pass", "3 free x; 2 lock x; fail"])
+    == ["free p0 < lock p0: 1"]
+}
+
+test "a deadlock is found from the locks that were never taken" {
+  one = "2 lock m @ a; 2 lock n @ b; 2 unlock n; 2 unlock m"
+  other = "3 lock n @ c; 3 lock m @ d; 3 unlock m; 3 unlock n"
+  expect findings([
+    "{one}; {other}; pass",
+    "{other}; {one}; pass",
+    "2 lock m @ a; 3 lock n @ c; fail",
+  ]) == ["lock a0 < lock d0: 1", "lock c0 < lock b0: 1"]
+}
+
+test "work under a lock can still be in the wrong order, and outranks the lock" {
+  (set, get) = ("2 lock m; 2 write x; 2 unlock m", "3 lock m; 3 read x; 3 unlock m")
+  expect findings(["{set}; {get}; pass", "{get}; {set}; fail"])
+    == ["read p0 < write p0: 1", "lock p0 < lock p0: 1"]
+}
+
+test "a loop gives one finding, for the turn that matters" {
+  expect findings([
+    "2 write x; 2 write x; 3 read x; 2 write x; pass",
+    "2 write x; 2 write x; 2 write x; 3 read x; pass",
+    "2 write x; 3 read x; 2 write x; 2 write x; fail",
+    "3 read x; 2 write x; 2 write x; 2 write x; fail",
+  ]) == ["read p0 < write p1: 4"]
+}
+
+test "two reads don't race, and nor do different objects" {
+  expect findings(["2 read x; 3 read x; pass", "3 read x; 2 read x; fail"]).is_empty()
+  expect findings(["2 write x; 3 write y; pass", "3 write y; 2 write x; fail"]).is_empty()
+}
+
+test "a pair that messages or thread creation force isn't a race, however well it separates" {
+  expect findings([
+    "2 write x; 2 send q; 3 recv q; 3 read x; pass",
+    "3 read x; 3 send q; 2 recv q; 2 write x; fail",
+  ]).is_empty()
+  expect findings(["2 spawn 4; 4 write x; 2 read x; pass", "2 read x; 2 spawn 4; 4 write x; fail"])
+    .is_empty()
+  expect findings(["2 spawn 4; 4 write x; 2 read x; pass", "2 read x; fail"]).is_empty()
+}
+
+test "an order that only differs after the failure isn't a cause" {
+  expect findings(["2 write x; 3 read x; pass", "fail; 3 read x; 2 write x"]).is_empty()
+}
+
+test "an event that only failing runs have isn't an ordering" {
+  expect findings(["2 write x; pass", "3 write x; 2 write x; fail"]).is_empty()
+}
