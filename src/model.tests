@@ -1,0 +1,182 @@
+// A slow model of the ranking, written from README.md. It tries every pair in every run, and
+// follows causes one at a time.
+import ./catalog { Catalog, Operation }
+import ./programs { Act, Trace, declared, log_of, traces_for }
+import ./ranking { rank }
+import ./rebuild { rebuild }
+import ./runs { Run }
+
+data Kind { thread: Text, action: Text, place: Text, target: Text }
+data Key { kind: Kind, earlier: Int }
+data Replay { trace: Trace, keys: List<Key>, pasts: List<Set<Int>> }
+
+// The runs with the ordering and with its opposite, among the failing and then the passing.
+type Votes = (Int, Int, Int, Int)
+
+fn replay(trace: Trace) -> Replay {
+  var keys = List<Key>(), pasts = List<Set<Int>>()
+  for index, act in trace.acts {
+    kind = kind_of(trace.acts[..index + 1])
+    keys.push(Key { kind, earlier: keys.count(key => key.kind == kind) })
+    var past = Set.of([index])
+    for earlier in 0..index {
+      if causes(trace.acts, earlier, index) { past.add_all(pasts[earlier]) }
+    }
+
+    pasts.push(past)
+  }
+
+  Replay { trace, keys, pasts }
+}
+
+// Describes the last of these acts.
+fn kind_of(acts: [Act]) -> Kind {
+  act = acts[acts.size - 1]
+  var target = copy act.target
+  if act.action is not "spawn" | "join" and not declared.has(act.target) {
+    alike = acts.filter(other => {
+      Act { ..other, target: act.target } == act and not declared.has(other.target)
+    })
+
+    target = "{(Set.of(alike.map(other => other.target)).position(act.target) else 0) + 1}"
+  }
+
+  Kind { thread: act.thread, action: act.action, place: act.place, target }
+}
+
+fn causes(acts: [Act], earlier: Int, later: Int) -> Bool {
+  (a, b) = (acts[earlier], acts[later])
+  sends = acts[..earlier].count(act => act.action == "send")
+  receives = acts[..later].count(act => act.action == "recv")
+  belongs(a, b.thread)
+    or (b.action == "join" and belongs(a, b.target))
+    or (a.action == "send" and b.action == "recv" and sends == receives)
+}
+
+fn belongs(act: Act, thread: Str) -> Bool {
+  act.thread == thread or (act.action == "spawn" and act.target == thread)
+}
+
+fn can_race(a: Act, b: Act) -> Bool {
+  actions = [a.action, b.action].sorted().join(" ")
+  a.target == b.target
+    and a.action != "new"
+    and b.action != "new"
+    and (actions.contains("free")
+      or actions is "read write" | "write write" | "lock lock" | "send send" | "recv recv")
+}
+
+fn Replay.had_to_wait(self, thread: Str, event: Int) -> Bool {
+  if @trace.acts.find_last_where(act => belongs(act, thread)) is some(last) {
+    return @pasts[last].has(event)
+  }
+
+  @had_to_wait(thread.cut_last('/').0, event)
+}
+
+fn Replay.object_of(self, kind: Kind) -> Text? {
+  @trace.acts[try @keys.find_where(key => key.kind == kind)].target
+}
+
+// Returns none if some run forces the pair.
+fn votes_on(replays: [Replay], first: Key, second: Key) -> Votes? {
+  var votes: Votes = (0, 0, 0, 0)
+  for run in replays {
+    (a, b) = (run.keys.find(first), run.keys.find(second))
+    if a is some(x) and b is some(y) and run.pasts[max(x, y)].has(min(x, y)) { return none }
+    if run.object_of(first.kind) is some(x) and run.object_of(second.kind) is some(y) and x != y {
+      continue
+    }
+
+    if b is some(y) and (a else Int.max_value()) > y {
+      if run.trace.has_failed { votes.1 += 1 } else { votes.3 += 1 }
+    } else if a is some(x) {
+      if not run.trace.has_failed {
+        votes.2 += 1
+      } else if b is not none or not run.had_to_wait(second.kind.thread, x) {
+        votes.0 += 1
+      }
+    }
+  }
+
+  votes
+}
+
+fn score(votes: Votes) -> Int { votes.0 * votes.3 - votes.1 * votes.2 }
+
+fn suspects(traces: [Trace]) -> Map<(Key, Key), Votes> {
+  replays = traces.map(replay)
+  var found = Map<(Key, Key), Votes>()
+  for run in replays.filter(each_run => not each_run.trace.has_failed) {
+    for later, first in run.keys {
+      for earlier, second in run.keys[..later] {
+        if can_race(run.trace.acts[earlier], run.trace.acts[later])
+            and votes_on(replays, first, second) is some(votes)
+            and score(votes) > 0 {
+          found[(first, second)] = votes
+        }
+      }
+    }
+  }
+
+  found
+}
+
+fn sites_of(first: Key, second: Key) -> Text {
+  "{first.kind.action} {first.kind.place} {second.kind.action} {second.kind.place}"
+}
+
+// Puts one of the tool's operations in the model's terms.
+fn key_of(known: Catalog, operation: Operation) -> Key {
+  series = known.series(operation.series)
+  target = match series.target {
+    :thread(id) => known.thread_name(id)
+    :created(id) => known.object_name(id)
+    :undeclared(nth) => "{nth}"
+  }
+
+  thread = known.thread_name(series.thread)
+  kind = Kind { thread, action: series.action.name, place: known.place(series.place), target }
+  Key { kind, earlier: operation.index }
+}
+
+// Returns the number of findings.
+fn compare_with_model(seed: u64) -> Int {
+  traces = traces_for(seed)
+  var known = Catalog(), rebuilt = List<Run>()
+  for index, trace in traces {
+    rebuilt.push(rebuild(edit known, "a", log_of(trace, u64(index))))
+  }
+
+  expected = suspects(traces)
+  var best = Map<Text, Int>(), ranked = Map<Text, Int>()
+  for (first, second), votes in expected {
+    edit top = best.get_or_insert(sites_of(first, second), 0)
+    top = max(top, score(votes))
+  }
+
+  findings = rank(known, rebuilt)
+  for found in findings {
+    first = key_of(known, found.ordering.first)
+    second = key_of(known, found.ordering.second)
+    expect expected.get((first, second))
+      == (
+        found.failing.with_ordering(),
+        found.failing.with_opposite(),
+        found.passing.with_ordering(),
+        found.passing.with_opposite(),
+      )
+
+    ranked[sites_of(first, second)] = found.separation()
+  }
+
+  expect ranked == best and findings.size == best.size
+  expect ranked.values().reversed().is_sorted()
+  findings.size
+}
+
+test "the ranking agrees with the model" (seed: u64) { _ = compare_with_model(seed) }
+
+test "most of the made-up programs have findings to compare" {
+  expect List.filled_by(100, seed => compare_with_model(u64(seed))).count(size => size > 0) > 50
+}

@@ -1,0 +1,117 @@
+// Makes up small concurrent programs and runs them under random schedules. It uses nothing of the
+// tool's, and knows what each thread and object really is.
+import random
+
+// `action` is a log's word. `target` is a thread's true name or an object's.
+pub data Act { thread: Text, action: Text, target: Text, place: Text }
+pub data Trace { acts: List<Act>, has_failed: Bool }
+
+// Each thread, and its creator. A creator starts its threads in this order.
+const family: List<(Text, Text)> = [
+  ("main/w", "main"),
+  ("main/w#2", "main"),
+  ("main/w/w", "main/w"),
+]
+
+pub const declared: List<Text> = ["box", "box#2"]
+const variables: List<Text> = ["box", "box#2", "x", "y", "either"]
+
+type Script = List<Act>
+
+pub fn traces_for(seed: u64) -> List<Trace> {
+  var rng = random.new(seed), scripts = List<Script>(), traces = List<Trace>()
+  for thread in ["main"] + family.map(member => member.0) {
+    scripts.push(script_for(edit rng, thread))
+  }
+
+  for index in 0..rng.between(2, 8) {
+    var acts = schedule(edit rng, scripts)
+    has_failed = index == 0 or (index > 1 and rng.chance(0.5))
+    if has_failed and rng.chance(0.5) { acts.truncate(rng.below(acts.size + 1)) }
+    traces.push(Trace { acts, has_failed })
+  }
+
+  traces
+}
+
+fn script_for(edit rng: random.Rng, thread: Str) -> Script {
+  children = family.filter(member => member.1 == thread).map(member => member.0)
+  var steps = List<(Text, Text)>()
+  if thread == "main" { steps = declared.map(name => ("new", name)) }
+  for child in children { steps += work(edit rng, 2) + [("spawn", child)] }
+  steps += work(edit rng, 7)
+  for child in children {
+    if rng.chance(0.5) { steps += [("join", child)] + work(edit rng, 2) }
+  }
+
+  steps.map(((action, target)) => Act { thread, action, target, place: "f.c:{rng.below(2)}" })
+}
+
+fn work(edit rng: random.Rng, most: Size) -> List<(Text, Text)> {
+  var steps = List<(Text, Text)>()
+  for _ in 0..rng.between(0, most) {
+    variable = variables[rng.below(variables.size)]
+    match rng.below(12) {
+      0..=3 => steps.push(("read", variable))
+      4..=6 => steps.push(("write", variable))
+      7 => steps.push(("free", variable))
+      8 => steps += [("lock", "m"), ("write", variable), ("unlock", "m")]
+      9 | 10 => steps.push(("send", "q"))
+      else => steps.push(("recv", "q"))
+    }
+  }
+
+  steps
+}
+
+// Runs until every thread has finished or is stuck. Some steps are skipped, as if by a branch.
+fn schedule(edit rng: random.Rng, take scripts: List<Script>) -> List<Act> {
+  var acts = List<Act>(), left = scripts
+  loop {
+    ready = List
+      .filled_by(left.size, index => index)
+      .filter(index => { left[index].first() is some(act) and can_do(act, acts, left) })
+
+    var act = left[rng.choice(ready) else return acts].remove(0)
+    if act.target == "either" {
+      act.target = if rng.chance(0.5) { "x" } else { "y" }
+    }
+
+    is_optional = act.action is "read" | "write" | "recv"
+    if not (is_optional and rng.chance(0.1)) { acts.push(act) }
+  }
+}
+
+fn can_do(act: Act, done: [Act], left: [Script]) -> Bool {
+  is_started =
+    act.thread == "main" or done.any(past => past.action == "spawn" and past.target == act.thread)
+  is_started and match act.action {
+    "lock" => count_of(done, "lock") == count_of(done, "unlock")
+    "recv" => count_of(done, "send") > count_of(done, "recv")
+    "join" => not left.any(script => script.any(future => future.thread == act.target))
+    else => true
+  }
+}
+
+fn count_of(acts: [Act], action: Str) -> Int { acts.count(act => act.action == action) }
+
+// Writes a trace as a log, with numbers that depend on the seed. Threads and objects may share one.
+pub fn log_of(trace: Trace, seed: u64) -> Text {
+  var rng = random.new(seed), log = ""
+  var threads = family.map(member => member.0) + ["main"], objects = variables + ["m", "q"]
+  rng.shuffle(edit threads)
+  rng.shuffle(edit objects)
+  for act in trace.acts {
+    thread = threads.find(act.thread) else panic("it's in the family")
+    target = threads.find(act.target) else objects.find(act.target) else panic("it's listed")
+    name = match act.action {
+      "spawn" => " w"
+      "new" => " box"
+      else => ""
+    }
+
+    log.add("{thread} {act.action} {target}{name} @ {act.place}\n")
+  }
+
+  log + if trace.has_failed { "fail\n" } else { "pass\n" }
+}
