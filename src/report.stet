@@ -1,0 +1,119 @@
+// Puts the findings into words. Threads and objects go by their names in the catalog, so a report
+// is the same however the logs number them.
+import printf
+import unicode
+import ./catalog { Catalog, Operation }
+import ./evidence { Evidence, observe }
+import ./runs { Run }
+
+// How much to show. `counterexamples` is the most runs of each kind to name.
+pub data Limits { findings: Size, counterexamples: Size }
+
+pub fn report(catalog: Catalog, runs: [Run], findings: [Evidence], limits: Limits) -> Text {
+  failing = runs.count(run => run.has_failed())
+  var text = "{runs.size.with_noun("run")}: {failing.with_commas()} failing, {(runs.size - failing).with_commas()} passing.\n"
+  if findings.is_empty() {
+    return text + "No order of two racing events goes with the failures.\n"
+  }
+
+  shown = findings.first_items(limits.findings)
+  text.add(findings.size.with_noun("suspect ordering"))
+  text.add(if shown.size < findings.size { ", of which this shows {shown.size}.\n" } else { ".\n" })
+  for index, found in shown {
+    text.add("\n{index + 1}. A with no earlier B: separation {percentage(found)}\n")
+    for line in details(catalog, runs, found, limits) {
+      text.add(if line.is_empty() { "\n" } else { "   {printf.replace_control_chars(line)}\n" })
+    }
+  }
+
+  text
+}
+
+fn details(catalog: Catalog, runs: [Run], found: Evidence, limits: Limits) -> List<Text> {
+  var lines: List<Text> = [
+    "A: {describe(catalog, found.ordering.first)}",
+    "B: {describe(catalog, found.ordering.second)}",
+    "",
+  ]
+
+  lines += counts(found)
+  lines.push("")
+  lines += counterexamples(catalog, runs, found, limits.counterexamples)
+  lines
+}
+
+// This rounds down, so that 100% means that there's no exception.
+fn percentage(found: Evidence) -> Text {
+  tenths = found.separation() * 1000 / (found.failing.total() * found.passing.total())
+  if tenths == 0 { "under 0.1%" } else { "{tenths / 10}.{tenths % 10}%" }
+}
+
+fn describe(catalog: Catalog, operation: Operation) -> Text {
+  series = catalog.series(operation.series)
+  target: Text = match series.target {
+    :thread(id) => catalog.thread_name(id)
+    :created(id) => catalog.object_name(id)
+    :undeclared(1) => "an object"
+    :undeclared(nth) => "its {ordinal(nth)} object"
+  }
+
+  repeat: Text = if operation.index == 0 {
+    ""
+  } else {
+    ", for the {ordinal(operation.index + 1)} time"
+  }
+
+  "{catalog.thread_name(series.thread)} {series.action.verb} {target} at {catalog.place(series.place)}{repeat}"
+}
+
+fn ordinal(n: Int) -> Text { "{n}{ordinal_suffix(n / 10 % 10, n % 10)}" }
+
+table ordinal_suffix(tens: Int, units: Int) -> Str {
+  1 | _ => "th"
+  _ | 1 => "st"
+  _ | 2 => "nd"
+  _ | 3 => "rd"
+  _ | _ => "th"
+}
+
+fn counts(found: Evidence) -> List<Text> {
+  (failing, passing) = (found.failing, found.passing)
+  var rows: List<List<Text>> = [["", "failing", "passing"]]
+  for (label, failed, passed) in [
+    ("A, then B", failing.in_order, passing.in_order),
+    ("A, and no B", failing.first_alone, passing.first_alone),
+    ("B, then A", failing.reversed, passing.reversed),
+    ("B, and no A", failing.second_alone, passing.second_alone),
+    ("no evidence", failing.silent, passing.silent),
+  ] {
+    if failed + passed > 0 {
+      rows.push([label, failed.with_commas(), passed.with_commas()])
+    }
+  }
+
+  unicode.format_table(rows, [:left, :right, :right]).lines().map(line => copy line)
+}
+
+fn counterexamples(catalog: Catalog, runs: [Run], found: Evidence, most: Size) -> List<Text> {
+  var passed_with = List<Text>(), failed_without = List<Text>()
+  for run in runs {
+    has_ordering = observe(catalog, run, found.ordering) is :in_order | :first_alone
+    if has_ordering and not run.has_failed() { passed_with.push(run.name) }
+    if run.has_failed() and not has_ordering { failed_without.push(run.name) }
+  }
+
+  if passed_with.is_empty() and failed_without.is_empty() { return ["No counterexamples."] }
+  var lines: List<Text> = ["Counterexamples:"]
+  for (what, names) in [("passed with", passed_with), ("failed without", failed_without)] {
+    if not names.is_empty() {
+      lines.push("  {names.size.with_commas()} {what} this order: {some_of(names, most)}")
+    }
+  }
+
+  lines
+}
+
+fn some_of(names: [Text], most: Size) -> Text {
+  listed = names.first_items(most).join(", ")
+  if names.size > most { "{listed} and {(names.size - most).with_commas()} more" } else { listed }
+}

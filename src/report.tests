@@ -1,0 +1,63 @@
+import ./helpers { study_of }
+import ./ranking
+
+const good = "2 write x @ set; 3 read x @ get"
+const bad = "3 read x @ get; 2 write x @ set"
+
+fn report_on(shorts: List<Text>) -> Text {
+  study = study_of(shorts.map(short => "1 spawn 2 a; 1 spawn 3 b; {short}"))
+  findings = ranking.rank(study.catalog, study.runs)
+  report(study.catalog, study.runs, findings, Limits { findings: 1, counterexamples: 2 })
+}
+
+test "a finding has its counts and its counterexamples" {
+  text = report_on(
+    List.filled(3, "{bad}; pass")
+      + List.filled(5, "{good}; pass")
+      + ["{bad}; fail", "3 read x @ get; fail", "fail"]
+  )
+
+  expect text.starts_with("""
+    11 runs: 3 failing, 8 passing.
+    1 suspect ordering.
+
+    1. A with no earlier B: separation 41.6%
+       A: main/b reads an object at get
+       B: main/a writes an object at set
+
+                    failing  passing
+       A, then B          1        3
+       A, and no B        1        0
+       B, then A          0        5
+       no evidence        1        0
+
+       Counterexamples:
+         3 passed with this order: 0.log, 1.log and 1 more
+         1 failed without this order: 10.log
+
+    """)
+}
+
+test "findings past the limit are counted" {
+  text = report_on(["{good}; 2 send q; 3 send q; pass", "{bad}; 3 send q; 2 send q; fail"])
+  expect text.contains("2 suspect orderings, of which this shows 1.\n")
+    and not text.contains("\n2. ")
+  expect text.contains("separation 100.0%") and text.contains("No counterexamples.")
+}
+
+test "it says so when nothing separates the runs" {
+  expect report_on(["{good}; pass", "{good}; fail"])
+    == "2 runs: 1 failing, 1 passing.\nNo order of two racing events goes with the failures.\n"
+}
+
+test "a repeated operation says which time it is" {
+  start = "2 write y @ set; 2 write x @ set"
+  expect report_on(["{start}; {good}; pass", "{start}; {bad}; fail"])
+    .contains("B: main/a writes its 2nd object at set, for the 2nd time\n")
+  expect [1, 3, 4, 11, 12, 21, 113].map(ordinal).join(" ") == "1st 3rd 4th 11th 12th 21st 113th"
+}
+
+test "a log can't send control codes to the terminal" {
+  text = report_on(["2 write x @ \u{1b}[2J; 3 read x; pass", "3 read x; fail \u{1b}[2J"])
+  expect text.contains("[2J") and not text.contains("\u{1b}")
+}
