@@ -109,6 +109,7 @@ fn Rebuilder.add_event(edit self, edit catalog: Catalog, line: Int, step: Step) 
       used = @object_numbers.get(step.target) else @add_object(step.target, none)
       object = used
       source = @synchronize(used, thread, step, event)
+      if source is some(send) { @history.sends[event] = send }
       @identify(used, thread, step.action, place)
     }
   }

@@ -5,6 +5,7 @@ import unicode
 import ./catalog { Catalog, Operation }
 import ./evidence { Evidence, observe }
 import ./runs { Run }
+import ./timeline { timelines }
 
 // How much to show. `counterexamples` is the most runs of each kind to name.
 pub data Limits { findings: Size, counterexamples: Size }
@@ -39,7 +40,7 @@ fn details(catalog: Catalog, runs: [Run], found: Evidence, limits: Limits) -> Li
   lines += counts(found)
   lines.push("")
   lines += counterexamples(catalog, runs, found, limits.counterexamples)
-  lines
+  lines + timelines(catalog, runs, found.ordering)
 }
 
 // This rounds down, so that 100% means that there's no exception.

@@ -1,5 +1,7 @@
 import ./helpers { study_of }
+import ./programs { log_of, traces_for }
 import ./ranking
+import ./rebuild { rebuild }
 
 const good = "2 write x @ set; 3 read x @ get"
 const bad = "3 read x @ get; 2 write x @ set"
@@ -60,4 +62,53 @@ test "a repeated operation says which time it is" {
 test "a log can't send control codes to the terminal" {
   text = report_on(["2 write x @ \u{1b}[2J; 3 read x; pass", "3 read x; fail \u{1b}[2J"])
   expect text.contains("[2J") and not text.contains("\u{1b}")
+}
+
+fn full_report(logs: [Text]) -> Text {
+  var known = Catalog(), rebuilt = List<Run>()
+  for index, log in logs { rebuilt.push(rebuild(edit known, "{index}.log", log)) }
+  report(known, rebuilt, ranking.rank(known, rebuilt), Limits {
+    findings: 1000,
+    counterexamples: 9,
+  })
+}
+
+test "renumbering each run's threads and objects changes nothing" (seed: u64, numbering: u32) {
+  var plain = List<Text>(), renumbered = List<Text>()
+  for index, trace in traces_for(seed) {
+    plain.push(log_of(trace, 0))
+    renumbered.push(log_of(trace, u64(numbering) + u64(index)))
+  }
+
+  expect full_report(renumbered) == full_report(plain)
+}
+
+test "what follows a failure changes nothing" (seed: u64, junk: Text) {
+  traces = traces_for(seed)
+  more = log_of(traces[1], 0) + junk
+  expect full_report(
+    traces.map(trace => log_of(trace, 0) + if trace.has_failed { more } else { "" })
+  ) == full_report(traces.map(trace => log_of(trace, 0)))
+}
+
+// A log is damaged by changing one of its bytes, or by losing one of its lines.
+test "a damaged log is refused or reported on" (seed: u64, position: u16, new_byte: u8?) {
+  traces = traces_for(seed)
+  var known = Catalog(), rebuilt = List<Run>()
+  for index, trace in traces {
+    var log = log_of(trace, 0).into_bytes()
+    if index == Int(position) % traces.size {
+      at = Int(position) % log.size
+      if new_byte is some(byte) {
+        log[at] = byte
+      } else {
+        log.insert((log[..at].find_last('\n') else -1) + 1, '#')
+      }
+    }
+
+    rebuilt.push(rebuild(edit known, "a", log) catch _ { return })
+  }
+
+  findings = ranking.rank(known, rebuilt)
+  expect report(known, rebuilt, findings, Limits { findings: 1000, counterexamples: 9 }) != ""
 }

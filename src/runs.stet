@@ -18,6 +18,8 @@ pub data History {
   tracks: Map<SeriesId, Track> = Map(),
   // Each thread's last event, or the one that started it if it has done nothing.
   frontiers: Map<ThreadId, Size> = Map(),
+  // The send that each receive took.
+  sends: Map<Size, Size> = Map(),
 }
 
 pub data Run { name: Text, verdict: Verdict, verdict_line: Int, history: History }

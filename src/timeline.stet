@@ -1,0 +1,146 @@
+// The few events around an ordering's two operations, in one run.
+import unicode
+import ./catalog { Catalog, SeriesId, ThreadId, intern }
+import ./evidence { Ordering, observe }
+import ./runs { Run }
+
+// Returns a timeline from a failing run that has the ordering, and one from a passing run that
+// reverses it. Every ranked ordering has both.
+pub fn timelines(catalog: Catalog, runs: [Run], ordering: Ordering) -> List<Text> {
+  var failing = List<Int>(), passing = List<Int>()
+  for index, run in runs {
+    seen = observe(catalog, run, ordering)
+    if run.has_failed() and seen is :in_order | :first_alone { failing.push(index) }
+    if not run.has_failed() and seen is :reversed { passing.push(index) }
+  }
+
+  [failing, passing].flat_map(indexes => {
+    clearest = indexes.min_by(index => distance(runs[index], ordering)) else panic("it was ranked")
+    timeline(catalog, runs[clearest], ordering)
+  })
+}
+
+// The closer that the two events are, the less there is between them to distract.
+fn distance(run: Run, ordering: Ordering) -> Int {
+  match (run.event_of(ordering.first), run.event_of(ordering.second)) {
+    (some(first), some(second)) => (first - second).abs()
+    else => Int.max_value()
+  }
+}
+
+fn timeline(catalog: Catalog, run: Run, ordering: Ordering) -> List<Text> {
+  first = run.event_of(ordering.first) else panic("the run was chosen for having it")
+  second = run.event_of(ordering.second)
+  second_thread = catalog.series(ordering.second.series).thread
+  var shown = with_neighbors(run, first)
+  if second is some(event) {
+    shown += with_neighbors(run, event)
+  } else if run.frontier(catalog, second_thread) is some(last) {
+    shown.push(last)
+  }
+
+  shown.sort()
+  shown.dedup()
+
+  // Undeclared objects are numbered afresh, so that the contested one is always object 1.
+  var objects = Set<Size?>()
+  objects.add(run.history.tracks[ordering.first.series].object)
+
+  var rows: List<List<Text>> = [["", "line", "thread", "event", "place"]]
+  for event in shown {
+    mark = if event == first { "A" } else if second == event { "B" } else { "" }
+    var what = describe(catalog, run, event, edit objects)
+    if mark != "" { what.add(holding(catalog, run, event, edit objects)) }
+    series = catalog.series(run.history.events[event].series)
+    line = run.history.events[event].line
+    rows.push([
+      mark,
+      "{line}",
+      catalog.thread_name(series.thread),
+      what,
+      catalog.place(series.place),
+    ])
+  }
+
+  var lines: List<Text> = [
+    "",
+    "{if run.has_failed() { "Failing" } else { "Passing" }} run {run.name}:",
+  ]
+  for row in unicode.format_table(rows, [:left, :right]).lines() { lines.push("  {row}") }
+  lines.push("  {ending(run)}")
+  if second is none { lines.push("  B had not happened by then.") }
+  lines
+}
+
+fn ending(run: Run) -> Text {
+  match run.verdict {
+    :passed => "It passed on line {run.verdict_line}."
+    :failed(message) if message.is_empty() => "It failed on line {run.verdict_line}."
+    :failed(message) => "It failed on line {run.verdict_line}: {message}"
+  }
+}
+
+// Returns the event, and what its thread did just before and just after it.
+fn with_neighbors(run: Run, event: Size) -> List<Size> {
+  var events: List<Size> = [event]
+  for earlier in reverse 0..event {
+    if is_same_thread(run, earlier, event) {
+      events.push(earlier)
+      break
+    }
+  }
+
+  for later in event + 1..run.history.events.size {
+    if is_same_thread(run, later, event) {
+      events.push(later)
+      break
+    }
+  }
+
+  events
+}
+
+fn is_same_thread(run: Run, a: Size, b: Size) -> Bool {
+  run.history.order.thread_of(a) == run.history.order.thread_of(b)
+}
+
+fn thread_of(catalog: Catalog, run: Run, event: Size) -> ThreadId {
+  catalog.series(run.history.events[event].series).thread
+}
+
+fn describe(catalog: Catalog, run: Run, event: Size, edit objects: Set<Size?>) -> Text {
+  series = run.history.events[event].series
+  what = "{catalog.series(series).action.verb} {target_name(catalog, run, series, edit objects)}"
+  send = run.history.sends.get(event) else return what
+  sender = catalog.thread_name(thread_of(catalog, run, send))
+  "{what}, sent by {sender} on line {run.history.events[send].line}"
+}
+
+// Names the locks that an event's thread already holds, if any.
+fn holding(catalog: Catalog, run: Run, event: Size, edit objects: Set<Size?>) -> Text {
+  var held = List<SeriesId>()
+  for earlier, past in run.history.events[..event] {
+    if not is_same_thread(run, earlier, event) { continue }
+    action = catalog.series(past.series).action
+    if action is :lock { held.push(past.series) }
+    if action is :unlock {
+      taken = held.find_last_where(lock => not run.touch_different_objects(lock, past.series))
+      _ = held.remove(taken else panic("a rebuilt run only unlocks what it holds"))
+    }
+  }
+
+  var names = List<Text>()
+  for lock in held {
+    names.push_unique(target_name(catalog, run, lock, edit objects))
+  }
+
+  if names.is_empty() { "" } else { ", holding {names.join(" and ")}" }
+}
+
+fn target_name(catalog: Catalog, run: Run, series: SeriesId, edit objects: Set<Size?>) -> Text {
+  match catalog.series(series).target {
+    :thread(id) => catalog.thread_name(id)
+    :created(id) => catalog.object_name(id)
+    :undeclared(_) => "object {intern(edit objects, run.history.tracks[series].object) + 1}"
+  }
+}
