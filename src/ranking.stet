@@ -47,10 +47,13 @@ pub fn rank(catalog: Catalog, runs: [Run]) -> List<Evidence> {
     }
   }
 
-  // Taking a lock and the work that it guards often tie, and the work says more.
   best.values().sorted_by(found => {
-    first = found.ordering.first.series
-    (-found.separation(), catalog.series(first).action is :lock, Int(first))
+    (first, second) = (found.ordering.first, found.ordering.second)
+
+    // Among a long loop's many orderings, one may well fit the runs by luck, so fewer repeats win a
+    // tie. Taking a lock often ties with the work that it guards, and the work says more.
+    repeats = first.index + second.index
+    (-found.separation(), repeats, catalog.series(first.series).action is :lock)
   })
 }
 

@@ -79,3 +79,11 @@ test "an order that only differs after the failure isn't a cause" {
 test "an event that only failing runs have isn't an ordering" {
   expect findings(["2 write x; pass", "3 write x; 2 write x; fail"]).is_empty()
 }
+
+test "a one-off outranks a turn of a loop that fits just as well" {
+  (start, set, get) = ("2 write n; 3 write n; 2 write n", "2 write x @ set", "3 read x @ get")
+  expect findings([
+    "{start}; 2 write n; {set}; 3 write n; {get}; pass",
+    "{start}; 3 write n; {get}; fail",
+  ]) == ["read get0 < write set0: 1", "write p1 < write p2: 1"]
+}
