@@ -3,7 +3,7 @@ import ./catalog { Catalog, PlaceId, SeriesId }
 import ./entries { Action }
 import ./evidence { Evidence, weigh }
 import ./runs { Run }
-import ./sweep { sweep }
+import ./sweep { Column, columns_of, sweep }
 
 // Whether it can matter which of two actions on one object comes first.
 table conflicts(a: Action, b: Action) -> Bool {
@@ -34,11 +34,12 @@ type Users = Map<Size, List<SeriesId>>
 pub fn rank(catalog: Catalog, runs: [Run]) -> List<Evidence> {
   users = runs.map(run => if run.has_failed() { Users() } else { users_of(run) })
   var best = Map<(Site, Site), Evidence>()
-  for first in catalog.series_ids() {
-    for second in rivals_of(catalog, runs, users, first) {
-      sites = (site_of(catalog, first), site_of(catalog, second))
+  columns = columns_of(catalog, runs)
+  for column in columns {
+    for rival in rivals_of(catalog, users, column) {
+      sites = (site_of(catalog, column.series), site_of(catalog, rival))
       var to_beat = best.get(sites)?.separation() else 0
-      sweep(catalog, runs, first, second, (ordering, separation) => {
+      sweep(catalog, runs, column, columns[Int(rival)], (ordering, separation) => {
         if separation > to_beat and weigh(catalog, runs, ordering) is some(found) {
           best[sites] = found
           to_beat = separation
@@ -72,16 +73,15 @@ fn users_of(run: Run) -> Users {
 }
 
 // Returns the other threads' series that conflict with this one on an object of some passing run.
-fn rivals_of(catalog: Catalog, runs: [Run], users: [Users], id: SeriesId) -> List<SeriesId> {
+fn rivals_of(catalog: Catalog, users: [Users], column: Column) -> List<SeriesId> {
   var met = Set<SeriesId>()
-  for index, run in runs {
-    if run.history.tracks.get(id)?.object is some(object)
-        and users[index].get(object) is some(others) {
+  for cell in column.cells {
+    if cell.object is some(object) and users[cell.run].get(object) is some(others) {
       met.extend(others)
     }
   }
 
-  series = catalog.series(id)
+  series = catalog.series(column.series)
   met.into_list().sorted().filter(other_id => {
     other = catalog.series(other_id)
     other.thread != series.thread and conflicts(series.action, other.action)

@@ -3,7 +3,7 @@
 import ./catalog { Catalog, Operation, SeriesId, ThreadId }
 import ./causality { Causality }
 
-const no_events: [Size] = []
+pub const no_events: [Size] = []
 
 pub type Verdict = passed | failed(message: Text)
 

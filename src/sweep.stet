@@ -3,14 +3,35 @@
 // number, how many of them came first, says what a run thinks of them all.
 import ./catalog { Catalog, Operation, SeriesId }
 import ./evidence { Ordering, is_blameless }
-import ./runs { Run }
+import ./runs { Run, no_events }
+
+// A series' tracks in the runs that have it, in order. Each is read once for every rival series,
+// and looking it up in each run every time was most of the work.
+pub data Column { series: SeriesId, cells: List<Cell> }
+pub data Cell { run: Size, object: Size?, events: [Size] }
+
+// Returns the column of each series, in order of id.
+pub fn columns_of(catalog: Catalog, runs: [Run]) -> List<Column> {
+  var columns = catalog.series_ids().map(series => Column { series, cells: [] })
+  for index, run in runs {
+    for series, track in run.history.tracks {
+      columns[Int(series)].cells.push(Cell {
+        run: index,
+        object: track.object,
+        events: track.events,
+      })
+    }
+  }
+
+  columns
+}
 
 // One run's events of the two series.
 type Lane {
   run: read Run,
   firsts: [Size],
   seconds: [Size],
-  second_frontier: Size?,
+  second_frontier: Size? = none,  // only needed if the run failed, and has firsts
   overtaken: Size = 0,  // how many seconds came before the current first, or all if it's missing
 }
 
@@ -27,11 +48,11 @@ data Counts {
 pub fn sweep(
   catalog: Catalog,
   runs: [Run],
-  first: SeriesId,
-  second: SeriesId,
+  first: Column,
+  second: Column,
   propose: fn(Ordering, Int),
 ) {
-  var lanes = runs.filter_map(run => lane_of(catalog, run, first, second))
+  var lanes = lanes_of(catalog, runs, first, second)
   var changes = List<Counts>()
   for index in 0..(lanes.map(lane => lane.firsts.size).max() else 0) {
     // Below `low` no failing run has the ordering, and from `high` on no passing run reverses it.
@@ -58,8 +79,8 @@ pub fn sweep(
         - counts.failing_opposite * counts.passing_with
       if separation <= 0 { continue }
       ordering = Ordering {
-        first: Operation { series: first, index },
-        second: Operation { series: second, index: second_index },
+        first: Operation { series: first.series, index },
+        second: Operation { series: second.series, index: second_index },
       }
 
       propose(ordering, separation)
@@ -67,18 +88,33 @@ pub fn sweep(
   }
 }
 
-// Returns none if the run is silent about every ordering of the two series.
-fn lane_of(catalog: Catalog, run: Run, first: SeriesId, second: SeriesId) -> Lane? {
-  firsts = run.events_of(first)
-  seconds = run.events_of(second)
-  if firsts.is_empty() and seconds.is_empty() { return none }
-  if run.touch_different_objects(first, second) { return none }
-  Lane {
-    run,
-    firsts,
-    seconds,
-    second_frontier: run.frontier(catalog, catalog.series(second).thread),
+// Returns a lane for each run that isn't silent about every ordering of the two series.
+fn lanes_of(catalog: Catalog, runs: [Run], first: Column, second: Column) -> List<Lane> {
+  second_thread = catalog.series(second.series).thread
+  var lanes = List<Lane>(), others = second.cells[..]
+  for cell in first.cells {
+    while others.first() is some(other) and other.run < cell.run {
+      lanes.push(Lane { run: runs[other.run], firsts: no_events, seconds: other.events })
+      others = others[1..]
+    }
+
+    var seconds = no_events
+    if others.first() is some(other) and other.run == cell.run {
+      others = others[1..]
+      if other.object != cell.object { continue }
+      seconds = other.events
+    }
+
+    run = runs[cell.run]
+    second_frontier = if run.has_failed() { run.frontier(catalog, second_thread) } else { none }
+    lanes.push(Lane { run, firsts: cell.events, seconds, second_frontier })
   }
+
+  for other in others {
+    lanes.push(Lane { run: runs[other.run], firsts: no_events, seconds: other.events })
+  }
+
+  lanes
 }
 
 fn Lane.advance(edit self, index: Size) {

@@ -19,10 +19,15 @@ test "proposes just the orderings that asking each run would" (drawn: List<(List
   study = study_of([sample] + drawn.map(((moves, has_failed)) => short_log(moves, has_failed)))
   events = study.runs[0].history.events
   (writes, reads) = (events[2].series, events[3].series)
+  columns = columns_of(study.catalog, study.runs)
   var proposed = Map<Ordering, Int>()
-  sweep(study.catalog, study.runs, reads, writes, (ordering, separation) => {
-    proposed[ordering] = separation
-  })
+  sweep(
+    study.catalog,
+    study.runs,
+    columns[Int(reads)],
+    columns[Int(writes)],
+    (ordering, separation) => { proposed[ordering] = separation },
+  )
 
   longest = study.runs.map(run => run.history.events.size).max() else 0
   for read_index in 0..longest {
