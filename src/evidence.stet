@@ -42,7 +42,7 @@ pub fn Evidence.separation(self) -> Int {
 
 // Returns none unless the two operations are free to race in every run that has both.
 pub fn weigh(catalog: Catalog, runs: [Run], ordering: Ordering) -> Evidence? {
-  claim (result is none) == runs.any(run => is_forced(run, ordering))
+  claim (result is none) == runs.any(run => orders_pair(run, ordering))
   claim if result is some(evidence) {
     evidence.ordering == ordering
       and is_true_count(evidence.failing, catalog, runs, ordering, true)
@@ -106,7 +106,18 @@ spec fn Tally.of(self, seen: Observation) -> Int {
   }
 }
 
+// Whether the run has both events, and forces one of them to come before the other.
+spec fn orders_pair(run: Run, ordering: Ordering) -> Bool {
+  order = run.history.order
+  run.event_of(ordering.first) is some(a)
+    and run.event_of(ordering.second) is some(b)
+    and max(a, b) < order.event_count()
+    and (order.forces(a, b) or order.forces(b, a))
+}
+
 fn is_forced(run: Run, ordering: Ordering) -> Bool {
+  claim result == orders_pair(run, ordering)
+
   first = run.event_of(ordering.first) else return false
   second = run.event_of(ordering.second) else return false
   run.history.order.forces(first, second) or run.history.order.forces(second, first)
