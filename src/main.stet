@@ -5,7 +5,7 @@ import system
 import ./catalog { Catalog }
 import ./ranking { rank }
 import ./rebuild { rebuild }
-import ./report { Limits, report }
+import ./report { Count, Limits, report }
 import ./runs { Run }
 
 // Finds the pairs of events whose order best separates a test's failing runs from its passing ones.
@@ -20,7 +20,6 @@ data Options {
 Options is cli.Cli { logs as "LOG", top as "-n --top" }
 
 type Logs = List<cli.File> where it.size > 0
-type Count = Size where it >= 1, "must be at least 1"
 
 data LogFile { name: Text, path: Path, stat: io.Stat }
 

@@ -25,6 +25,7 @@ test "a folder stands for its logs, and a log that's named twice counts once" wi
     expect result.exit_code == 0 and result.stderr == ""
     expect result.stdout.starts_with("2 runs: 1 failing, 1 passing.\n1 suspect ordering.\n")
     expect run_command("runs/") == result
+    expect run_command("runs -n {Int.max_value()} --counterexamples {Int.max_value()}") == result
     expect run_command("runs/good.log runs/bad.log") == result
     expect run_command("runs runs/bad.log runs/good.log") == result
     expect run_command("runs ./runs").stdout.starts_with("2 runs:")

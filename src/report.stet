@@ -8,7 +8,8 @@ import ./runs { Run }
 import ./timeline { timelines }
 
 // How much to show. `counterexamples` is the most runs of each kind to name.
-pub data Limits { findings: Size, counterexamples: Size }
+pub data Limits { findings: Count, counterexamples: Count }
+pub type Count = Int where it >= 1
 
 pub fn report(catalog: Catalog, runs: [Run], findings: [Evidence], limits: Limits) -> Text {
   failing = runs.count(run => run.has_failed())
@@ -95,7 +96,7 @@ fn counts(found: Evidence) -> List<Text> {
   unicode.format_table(rows, [:left, :right, :right]).lines().map(line => copy line)
 }
 
-fn counterexamples(catalog: Catalog, runs: [Run], found: Evidence, most: Size) -> List<Text> {
+fn counterexamples(catalog: Catalog, runs: [Run], found: Evidence, most: Count) -> List<Text> {
   var passed_with = List<Text>(), failed_without = List<Text>()
   for run in runs {
     has_ordering = observe(catalog, run, found.ordering) is :in_order | :first_alone
@@ -114,7 +115,7 @@ fn counterexamples(catalog: Catalog, runs: [Run], found: Evidence, most: Size) -
   lines
 }
 
-fn some_of(names: [Text], most: Size) -> Text {
+fn some_of(names: [Text], most: Count) -> Text {
   listed = names.first_items(most).join(", ")
   if names.size > most { "{listed} and {(names.size - most).with_commas()} more" } else { listed }
 }
