@@ -16,5 +16,23 @@
    chain, are never shown to me as a race.
 3. Nothing that happened after a run's first failure is offered as its cause.
 4. The counts are true: each run is counted once, and every counterexample is owned up to.
-5. No ordering that separates my runs better is left out in favor of a worse one.
+5. Each two places in my code are ranked by their best ordering, and no better one is missed.
 6. A damaged or unfinished log is never taken for a passing run.
+
+## Other rules
+- One bad log stops the report, and every bad log is named, with its first bad line.
+- A log is bad if it has no verdict, if a thread acts before its spawn or after its join, if a lock
+  is taken while another thread holds it or released by one that doesn't, or if a message is
+  received that wasn't sent.
+- Locks are exclusive, and may nest. Semaphores and condition variables can be logged as messages.
+- A message orders its send before its receive, and nothing else, even on an unbuffered channel.
+- A `spawn` or a `new` may reuse a number, which then stands for the new thread or object.
+- A file that's named twice counts once. A folder's subfolders aren't searched, and a link that
+  leads out of the folder is refused.
+- Runs are taken in order of name. In a tie, the ordering with fewer repeats comes first, then one
+  that isn't about taking a lock, and then the one whose events appear first in the logs.
+- A timeline comes from the run where A and B are closest, and shows them, their threads' events on
+  either side, and the verdict. If B hadn't happened, it shows how far B's thread or its creator got.
+- A report never shows a log's own numbers, except inside a failure's message. Line numbers lead
+  back to them. Undeclared objects are numbered afresh in each timeline, the contested one first.
+- Separation is rounded down, so 100.0% means that there's no exception.
