@@ -1,7 +1,7 @@
 // A slow model of the ranking, written from README.md. It tries every pair in every run, and
 // follows causes one at a time.
 import ./catalog { Catalog, Operation }
-import ./programs { Act, Trace, declared, log_of, traces_for }
+import ./programs { Act, Trace, is_declared, log_of, traces_for }
 import ./ranking { rank }
 import ./rebuild { rebuild }
 import ./runs { Run }
@@ -33,9 +33,9 @@ fn replay(trace: Trace) -> Replay {
 fn kind_of(acts: [Act]) -> Kind {
   act = acts[acts.size - 1]
   var target = copy act.target
-  if act.action is not "spawn" | "join" and not declared.has(act.target) {
+  if act.action is not "spawn" | "join" and not is_declared(act.target) {
     alike = acts.filter(other => {
-      Act { ..other, target: act.target } == act and not declared.has(other.target)
+      Act { ..other, target: act.target, id: act.id } == act and not is_declared(other.target)
     })
 
     target = "{(Set.of(alike.map(other => other.target)).position(act.target) else 0) + 1}"
@@ -46,11 +46,22 @@ fn kind_of(acts: [Act]) -> Kind {
 
 fn causes(acts: [Act], earlier: Int, later: Int) -> Bool {
   (a, b) = (acts[earlier], acts[later])
-  sends = acts[..earlier].count(act => act.action == "send")
-  receives = acts[..later].count(act => act.action == "recv")
   belongs(a, b.thread)
     or (b.action == "join" and belongs(a, b.target))
-    or (a.action == "send" and b.action == "recv" and sends == receives)
+    or delivers(acts, earlier, later)
+}
+
+// The nth receive of a channel and an id gets the nth such send.
+fn delivers(acts: [Act], send: Int, receive: Int) -> Bool {
+  (a, b) = (acts[send], acts[receive])
+  (a.action, b.action, a.target, a.id) == ("send", "recv", b.target, b.id)
+    and count_alike(acts[..send], a) == count_alike(acts[..receive], b)
+}
+
+fn count_alike(acts: [Act], model: Act) -> Int {
+  acts.count(
+    act => act.action == model.action and act.target == model.target and act.id == model.id
+  )
 }
 
 fn belongs(act: Act, thread: Str) -> Bool {
@@ -176,6 +187,16 @@ fn compare_with_model(seed: u64) -> Int {
 }
 
 test "the ranking agrees with the model" (seed: u64) { _ = compare_with_model(seed) }
+
+test "a run forces just what following its causes does" (seed: u64) {
+  for index, trace in traces_for(seed) {
+    var known = Catalog()
+    order = rebuild(edit known, "a", log_of(trace, u64(index))).history.order
+    for later, past in replay(trace).pasts {
+      for earlier in 0..trace.acts.size { expect order.forces(earlier, later) == past.has(earlier) }
+    }
+  }
+}
 
 test "most of the made-up programs have findings to compare" {
   expect List.filled_by(100, seed => compare_with_model(u64(seed))).count(size => size > 0) > 50

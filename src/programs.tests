@@ -2,8 +2,9 @@
 // tool's, and knows what each thread and object really is.
 import random
 
-// `action` is a log's word. `target` is a thread's true name or an object's.
-pub data Act { thread: Text, action: Text, target: Text, place: Text }
+// `action` is a log's word. `target` is a thread's true name or an object's. Only a message may
+// have an `id`.
+pub data Act { thread: Text, action: Text, target: Text, id: Text, place: Text }
 pub data Trace { acts: List<Act>, has_failed: Bool }
 
 // Each thread, and its creator. A creator starts its threads in this order.
@@ -13,8 +14,19 @@ const family: List<(Text, Text)> = [
   ("main/w/w", "main/w"),
 ]
 
-pub const declared: List<Text> = ["box", "box#2"]
+// Each declared object, and its creator. The boxes come first, and the pipe partway through a run.
+const creations: List<(Text, Text)> = [
+  ("box", "main"),
+  ("box#2", "main"),
+  ("pipe of main/w", "main/w"),
+]
+
 const variables: List<Text> = ["box", "box#2", "x", "y", "either"]
+const locks: List<Text> = ["m", "box"]
+const channels: List<Text> = ["q", "q", "r", "pipe of main/w"]
+const ids: List<Text> = ["", "", "a", "b"]
+
+pub fn is_declared(object: Str) -> Bool { creations.any(creation => creation.0 == object) }
 
 type Script = List<Act>
 
@@ -36,35 +48,52 @@ pub fn traces_for(seed: u64) -> List<Trace> {
 
 fn script_for(edit rng: random.Rng, thread: Str) -> Script {
   children = family.filter(member => member.1 == thread).map(member => member.0)
-  var steps = List<(Text, Text)>()
-  if thread == "main" { steps = declared.map(name => ("new", name)) }
-  for child in children { steps += work(edit rng, 2) + [("spawn", child)] }
+  var steps = if thread == "main" { [] } else { work(edit rng, 3) }
+  for (object, creator) in creations {
+    if creator == thread { steps.push(("new", object)) }
+  }
+
+  for child in children {
+    steps += work(edit rng, 2) + [("spawn", child)]
+    if rng.chance(0.15) { steps.push(("join", child)) }
+  }
+
   steps += work(edit rng, 7)
   for child in children {
     if rng.chance(0.5) { steps += [("join", child)] + work(edit rng, 2) }
   }
 
-  steps.map(((action, target)) => Act { thread, action, target, place: "f.c:{rng.below(2)}" })
+  steps.map(((action, target)) => {
+    id = if action is "send" | "recv" { ids[rng.below(ids.size)] } else { "" }
+    Act { thread, action, target, id, place: "f.c:{rng.below(2)}" }
+  })
 }
 
 fn work(edit rng: random.Rng, most: Size) -> List<(Text, Text)> {
   var steps = List<(Text, Text)>()
   for _ in 0..rng.between(0, most) {
     variable = variables[rng.below(variables.size)]
-    match rng.below(12) {
+    channel = channels[rng.below(channels.size)]
+    (outer, inner) = (locks[rng.below(locks.size)], locks[rng.below(locks.size)])
+    match rng.below(18) {
       0..=3 => steps.push(("read", variable))
       4..=6 => steps.push(("write", variable))
       7 => steps.push(("free", variable))
-      8 => steps += [("lock", "m"), ("write", variable), ("unlock", "m")]
-      9 | 10 => steps.push(("send", "q"))
-      else => steps.push(("recv", "q"))
+      8 => steps += [("lock", outer), ("write", variable), ("unlock", outer)]
+      9 => {
+        steps += [("lock", outer), ("lock", inner), ("write", variable)]
+        steps += [("unlock", outer), ("read", variable), ("unlock", inner)]
+      }
+      10..=14 => steps.push(("send", channel))
+      else => steps.push(("recv", channel))
     }
   }
 
   steps
 }
 
-// Runs until every thread has finished or is stuck. Some steps are skipped, as if by a branch.
+// Runs until every thread has finished or is stuck. Some steps are skipped, as if by a branch, and
+// so is a receive that finds no message, or the use of an object that isn't there yet.
 fn schedule(edit rng: random.Rng, take scripts: List<Script>) -> List<Act> {
   var acts = List<Act>(), left = scripts
   loop {
@@ -77,8 +106,19 @@ fn schedule(edit rng: random.Rng, take scripts: List<Script>) -> List<Act> {
       act.target = if rng.chance(0.5) { "x" } else { "y" }
     }
 
+    if act.action == "recv" {
+      sends = acts.filter(past => past.action == "send" and past.target == act.target)
+      act.id = (rng.choice(sends) else continue).id
+      if balance(acts.filter(past => past.id == act.id), "send", "recv", act.target) == 0 {
+        continue
+      }
+    }
+
+    is_there = act.action == "new"
+      or not is_declared(act.target)
+      or acts.any(past => past.target == act.target)
     is_optional = act.action is "read" | "write" | "recv"
-    if not (is_optional and rng.chance(0.1)) { acts.push(act) }
+    if is_there and not (is_optional and rng.chance(0.1)) { acts.push(act) }
   }
 }
 
@@ -86,19 +126,23 @@ fn can_do(act: Act, done: [Act], left: [Script]) -> Bool {
   is_started =
     act.thread == "main" or done.any(past => past.action == "spawn" and past.target == act.thread)
   is_started and match act.action {
-    "lock" => count_of(done, "lock") == count_of(done, "unlock")
-    "recv" => count_of(done, "send") > count_of(done, "recv")
+    "lock" =>
+      balance(done.filter(past => past.thread != act.thread), "lock", "unlock", act.target) == 0
     "join" => not left.any(script => script.any(future => future.thread == act.target))
     else => true
   }
 }
 
-fn count_of(acts: [Act], action: Str) -> Int { acts.count(act => act.action == action) }
+// How many more times one action than another was done to the target.
+pub fn balance(acts: [Act], up: Str, down: Str, target: Str) -> Int {
+  acts.count(act => act.action == up and act.target == target)
+    - acts.count(act => act.action == down and act.target == target)
+}
 
 // Writes a trace as a log, with numbers that depend on the seed. Threads and objects may share one.
 pub fn log_of(trace: Trace, seed: u64) -> Text {
   var rng = random.new(seed), log = ""
-  var threads = family.map(member => member.0) + ["main"], objects = variables + ["m", "q"]
+  var threads = family.map(member => member.0) + ["main"], objects = variables + locks + channels
   rng.shuffle(edit threads)
   rng.shuffle(edit objects)
   for act in trace.acts {
@@ -106,8 +150,8 @@ pub fn log_of(trace: Trace, seed: u64) -> Text {
     target = threads.find(act.target) else objects.find(act.target) else panic("it's listed")
     name = match act.action {
       "spawn" => " w"
-      "new" => " box"
-      else => ""
+      "new" => if act.thread == "main" { " box" } else { " pipe" }
+      else => " {act.id}"
     }
 
     log.add("{thread} {act.action} {target}{name} @ {act.place}\n")
