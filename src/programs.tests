@@ -134,28 +134,111 @@ fn can_do(act: Act, done: [Act], left: [Script]) -> Bool {
 }
 
 // How many more times one action than another was done to the target.
-pub fn balance(acts: [Act], up: Str, down: Str, target: Str) -> Int {
+fn balance(acts: [Act], up: Str, down: Str, target: Str) -> Int {
   acts.count(act => act.action == up and act.target == target)
     - acts.count(act => act.action == down and act.target == target)
 }
 
-// Writes a trace as a log, with numbers that depend on the seed. Threads and objects may share one.
-pub fn log_of(trace: Trace, seed: u64) -> Text {
-  var rng = random.new(seed), log = ""
-  var threads = family.map(member => member.0) + ["main"], objects = variables + locks + channels
-  rng.shuffle(edit threads)
-  rng.shuffle(edit objects)
-  for act in trace.acts {
-    thread = threads.find(act.thread) else panic("it's in the family")
-    target = threads.find(act.target) else objects.find(act.target) else panic("it's listed")
-    name = match act.action {
-      "spawn" => " w"
-      "new" => if act.thread == "main" { " box" } else { " pipe" }
-      else => " {act.id}"
-    }
+// Words that differ only in spelling, or that mean something else elsewhere in a log.
+pub const odd_words: List<Text> = [
+  "1", "01", "10", "11", "-1", "0x1f", "0X1F", "18446744073709551617", "é", "main", "w", "box",
+  "read", "spawn", "pass", "passenger", "failure", "Fail",
+]
 
-    log.add("{thread} {act.action} {target}{name} @ {act.place}\n")
+// The words that a log has given to one kind of thing, and those that it hasn't used yet.
+data Numbers { given: Map<Text, Text> = Map(), unused: List<Text> }
+
+fn shuffled(edit rng: random.Rng, words: [Text]) -> Numbers {
+  Numbers { unused: rng.sample(words, words.size) }
+}
+
+fn Numbers.of(edit self, name: Str) -> Text {
+  if not @given.has(name) {
+    @given[name] = @unused.pop() else panic("there are enough words")
   }
 
-  log + if trace.has_failed { "fail\n" } else { "pass\n" }
+  @given[name]
+}
+
+// Lets a new thing take over the word of one that the rest of the run doesn't mention.
+fn Numbers.reuse(edit self, edit rng: random.Rng, name: Str, rest: [Act]) {
+  finished =
+    @given.keys().filter(past => not rest.any(act => act.thread == past or act.target == past))
+  previous = rng.choice(finished) else return
+  if rng.chance(0.8) {
+    @given[name] = @given.swap_remove(previous) else panic("it's a key")
+  }
+}
+
+// Writes a trace as a log in which each thread and object goes by its true name.
+pub fn plain_log_of(trace: Trace) -> Text {
+  written(
+    trace.acts.map(act => line_of(act, act.thread, act.target.replace(" ", "_"), act.id)),
+    trace,
+  )
+}
+
+pub fn log_of(trace: Trace, seed: u64) -> Text { renumbered_log_of(trace, seed, odd_words) }
+
+// The seed chooses among the words. A thread, an object and a message may share one, and each
+// channel has its own IDs.
+pub fn renumbered_log_of(trace: Trace, seed: u64, words: [Text]) -> Text {
+  var rng = random.new(seed), lines = List<Text>(), messages = Map<Text, Numbers>()
+  var threads = shuffled(edit rng, words), objects = shuffled(edit rng, words)
+  for index, act in trace.acts {
+    thread = threads.of(act.thread)
+    if act.action == "spawn" { threads.reuse(edit rng, act.target, trace.acts[index..]) }
+    if act.action == "new" { objects.reuse(edit rng, act.target, trace.acts[index..]) }
+    target = if act.action is "spawn" | "join" {
+      threads.of(act.target)
+    } else {
+      objects.of(act.target)
+    }
+
+    edit channel = messages.get_or_insert(act.target, shuffled(edit rng, words))
+    lines.push(line_of(act, thread, target, if act.id == "" { "" } else { channel.of(act.id) }))
+  }
+
+  written(lines, trace)
+}
+
+fn line_of(act: Act, thread: Str, target: Str, id: Str) -> Text {
+  name = match act.action {
+    "spawn" => "w"
+    "new" => if act.thread == "main" { "box" } else { "pipe" }
+    else => id
+  }
+
+  "{thread} {act.action} {target} {name} @ {act.place}\n"
+}
+
+fn written(lines: [Text], trace: Trace) -> Text {
+  lines.join("") + if trace.has_failed { "fail\n" } else { "pass\n" }
+}
+
+// The tests that use these programs would still pass if they lost their harder cases.
+test "the logs reuse numbers, and their messages overtake each other" {
+  var seen = Set<Text>()
+  for seed in 0..100 {
+    for trace in traces_for(u64(seed)) {
+      lines = log_of(trace, u64(seed)).lines().map(line => line.words().map(word => copy word))
+      for index, act in trace.acts {
+        for earlier, past in trace.acts[..index] {
+          if past.target != act.target and lines[earlier][2] == lines[index][2] {
+            seen.add("{act.action} after {past.action}")
+          }
+        }
+
+        if act.action == "recv"
+            and trace.acts.first_where(past => past.action == "send" and past.target == act.target)
+              is some(oldest)
+            and not trace.acts[..index].any(past => past.action == "recv")
+            and oldest.id != act.id {
+          seen.add("overtaking")
+        }
+      }
+    }
+  }
+
+  expect seen.has(each("spawn after join", "new after send", "new after write", "overtaking"))
 }

@@ -1,5 +1,5 @@
 import ./helpers { study_of }
-import ./programs { log_of, traces_for }
+import ./programs { log_of, odd_words, plain_log_of, renumbered_log_of, traces_for }
 import ./ranking
 import ./rebuild { rebuild }
 
@@ -73,14 +73,21 @@ fn full_report(logs: [Text]) -> Text {
   })
 }
 
-test "renumbering each run's threads and objects changes nothing" (seed: u64, numbering: u32) {
+fn expect_same_report(seed: u64, numbering: u32, words: [Text]) {
   var plain = List<Text>(), renumbered = List<Text>()
   for index, trace in traces_for(seed) {
-    plain.push(log_of(trace, 0))
-    renumbered.push(log_of(trace, u64(numbering) + u64(index)))
+    plain.push(plain_log_of(trace))
+    renumbered.push(renumbered_log_of(trace, u64(numbering) + u64(index), words))
   }
 
   expect full_report(renumbered) == full_report(plain)
+}
+
+test "renumbering each run's threads, objects and messages changes nothing" (
+  seed: u64,
+  numbering: u32,
+) {
+  expect_same_report(seed, numbering, odd_words)
 }
 
 test "what follows a failure changes nothing" (seed: u64, junk: Text) {
