@@ -18,7 +18,8 @@ pub table Action | verb: Str       | may_be_named: Bool = false {
 // `name` is the name of a new thread or object, or the id of a message, and may be empty.
 pub data Step { thread: Str, action: Action, target: Str, name: Str, place: Str }
 
-pub type Entry = blank | passed | failed(message: Text) | step(Step)
+// A thread's number may begin with # too, so the rest of the log has the last word on a `comment`.
+pub type Entry = blank | comment | passed | failed(message: Text) | step(Step)
 
 pub table Malformed | message: Str {
   not_utf8          | "the line isn't UTF-8"
@@ -30,7 +31,8 @@ pub table Malformed | message: Str {
 
 pub fn parse(line: [u8]) -> Entry {
   trimmed = line.trim()
-  if trimmed.is_empty() or trimmed.starts_with("#") { return :blank }
+  if trimmed.is_empty() { return :blank }
+  if trimmed.starts_with("#") { return :comment }
   if trimmed == "pass".bytes { return :passed }
 
   // A dying program may print anything, and that mustn't cost us its run.
@@ -38,11 +40,18 @@ pub fn parse(line: [u8]) -> Entry {
     return :failed(trimmed["fail".size..].trim().utf8_lossy())
   }
 
-  :step(parse_step(trimmed.utf8() else fail Malformed.not_utf8))
+  :step(parse_step(line))
 }
 
-fn parse_step(line: Str) -> Step {
-  (head, tail) = line.cut('@')
+pub fn reads_as_event(line: [u8]) -> Bool {
+  _ = parse_step(line) catch _ { return false }
+  true
+}
+
+// Reads a line as an event, whatever its first word is.
+pub fn parse_step(line: [u8]) -> Step {
+  text = line.utf8() else fail Malformed.not_utf8
+  (head, tail) = text.cut('@')
   var words = head.words()
   thread = words.next() else fail Malformed.not_an_event
   action_word = words.next() else fail Malformed.not_an_event

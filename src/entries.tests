@@ -18,7 +18,8 @@ test "verdicts, comments and blank lines" {
   expect parse("fail") == :failed("")
   expect parse("fail  expected 2 @ here ") == :failed("expected 2 @ here")
   expect parse(concat(["fail a", [0xff]])) == :failed("a\u{fffd}")
-  expect parse(each("", " \t", "# fail")) == :blank
+  expect parse(each("", " \t")) == :blank
+  expect parse(each("# fail", " #2 read x @ a")) == :comment
 }
 
 test "a malformed line says what's wrong" {

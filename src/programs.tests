@@ -142,7 +142,7 @@ fn balance(acts: [Act], up: Str, down: Str, target: Str) -> Int {
 // Words that differ only in spelling, or that mean something else elsewhere in a log.
 pub const odd_words: List<Text> = [
   "1", "01", "10", "11", "-1", "0x1f", "0X1F", "18446744073709551617", "é", "main", "w", "box",
-  "read", "spawn", "pass", "passenger", "failure", "Fail",
+  "read", "spawn", "pass", "passenger", "failure", "Fail", "#", "#1", "#2",
 ]
 
 // The words that a log has given to one kind of thing, and those that it hasn't used yet.

@@ -68,10 +68,21 @@ fn Rebuilder.read_line(edit self, edit catalog: Catalog, line_number: Int, line:
   if @has_failed() { return }
   match entries.parse(line) {
     :blank => {}
+    :comment => if @is_event(line) {
+      @add_event(edit catalog, line_number, entries.parse_step(line))
+    }
     :passed => (@verdict, @verdict_line) = (:passed, line_number)
     :failed(message) => (@verdict, @verdict_line) = (:failed(message), line_number)
     :step(step) => @add_event(edit catalog, line_number, step)
   }
+}
+
+// Whether a line that begins with # is an event after all. Where threads may be numbered that way,
+// a damaged line or a missing spawn has to be refused, and not skipped.
+fn Rebuilder.is_event(self, line: [u8]) -> Bool {
+  if line.words().first()?.utf8() is some(word) and @thread_numbers.has(word) { return true }
+  entries.reads_as_event(line)
+    and (@threads.is_empty() or @thread_numbers.any((number, _) => number.starts_with("#")))
 }
 
 fn Rebuilder.add_event(edit self, edit catalog: Catalog, line: Int, step: Step) {

@@ -77,6 +77,23 @@ test "a byte-order mark isn't part of the first thread's number" {
   expect rebuilt("\u{feff}1 read x; 1 read x; pass").history.tracks.size == 1
 }
 
+test "a thread's number may begin with #" {
+  expect last_events_correspond(
+    "1 spawn 2; 2 read x",
+    each("1 spawn #2; #2 read x", "#1 spawn 2; 2 read x", "#1 spawn #; # read x"),
+  )
+}
+
+test "other lines that begin with # are still comments" {
+  expect rebuilt("# run 7; 1 spawn 2; #2 read x; # 2 read x; pass").history.events.size == 1
+  expect rebuilt("# run 7; #1 spawn #2; # 2 read x; ## note; pass").history.events.size == 1
+}
+
+test "a damaged line isn't skipped because its thread's number begins with #" {
+  expect refusal("1 spawn #2; #2 peek x; pass") == "2: {entries.Malformed.unknown_action.message}"
+  expect refusal("#1 spawn #2; #3 read x; pass") == "2: {Impossible.unknown_thread.message}"
+}
+
 test "a log that can't be a whole run is refused" {
   expect refusal("1 read x") == "0: there's no pass or fail line, so the log may be cut short"
   expect refusal("1 read x; 1 peek x; pass") == "2: {entries.Malformed.unknown_action.message}"
