@@ -8,6 +8,9 @@
   this commonest kind of order bug can't be found.
 - **What if two events are forced into order in some runs, and free in others?** We take "never"
   strictly, and drop the pair. If the cause is which message came first, the sends are still ranked.
+- **May a thread be called `fail`?** `fail lock timeout @ a.c:3` is both a failure and an event of
+  that thread, and a wrong guess would flip a verdict. So we refuse the log, and also one that begins
+  with such a line. To allow it, the format would need a verdict that no event can look like.
 - SPEC.md gives no format for the logs, so README.md defines one.
 
 ## Rules that must always hold

@@ -140,7 +140,7 @@ fn balance(acts: [Act], up: Str, down: Str, target: Str) -> Int {
 }
 
 // Words that differ only in spelling, or that mean something else elsewhere in a log.
-pub const odd_words: List<Text> = [
+const odd_words: List<Text> = [
   "1", "01", "10", "11", "-1", "0x1f", "0X1F", "18446744073709551617", "é", "main", "w", "box",
   "read", "spawn", "pass", "passenger", "failure", "Fail", "#", "#1", "#2",
 ]
@@ -181,10 +181,11 @@ pub fn plain_log_of(trace: Trace) -> Text {
 pub fn log_of(trace: Trace, seed: u64) -> Text { renumbered_log_of(trace, seed, odd_words) }
 
 // The seed chooses among the words. A thread, an object and a message may share one, and each
-// channel has its own IDs.
+// channel has its own IDs. Objects and messages may also be called fail.
 pub fn renumbered_log_of(trace: Trace, seed: u64, words: [Text]) -> Text {
+  other_words = words.filter(word => word != "fail") + ["fail"]
   var rng = random.new(seed), lines = List<Text>(), messages = Map<Text, Numbers>()
-  var threads = shuffled(edit rng, words), objects = shuffled(edit rng, words)
+  var threads = shuffled(edit rng, words), objects = shuffled(edit rng, other_words)
   for index, act in trace.acts {
     thread = threads.of(act.thread)
     if act.action == "spawn" { threads.reuse(edit rng, act.target, trace.acts[index..]) }
@@ -195,7 +196,7 @@ pub fn renumbered_log_of(trace: Trace, seed: u64, words: [Text]) -> Text {
       objects.of(act.target)
     }
 
-    edit channel = messages.get_or_insert(act.target, shuffled(edit rng, words))
+    edit channel = messages.get_or_insert(act.target, shuffled(edit rng, other_words))
     lines.push(line_of(act, thread, target, if act.id == "" { "" } else { channel.of(act.id) }))
   }
 

@@ -9,6 +9,8 @@ table Impossible | message: Str {
   unknown_thread | "no earlier line spawns this thread, so it can't be matched with other runs"
   after_join     | "this thread has already been joined"
   own_thread     | "a thread can't spawn or join itself"
+  called_fail    | "a thread can't be called fail, since its events would read as failures"
+  unclear_fail   | "this reads both as a failure and as an event of a thread called fail, so reword it"
   lock_is_held   | "another thread still holds this lock"
   lock_not_held  | "this thread doesn't hold the lock"
   not_sent       | "no earlier line sends this message, or it has already been received"
@@ -72,7 +74,11 @@ fn Rebuilder.read_line(edit self, edit catalog: Catalog, line_number: Int, line:
       @add_event(edit catalog, line_number, entries.parse_step(line))
     }
     :passed => (@verdict, @verdict_line) = (:passed, line_number)
-    :failed(message) => (@verdict, @verdict_line) = (:failed(message), line_number)
+    :failed(message) => {
+      // No spawn gives the first thread's number away.
+      if @threads.is_empty() and entries.reads_as_event(line) { fail Impossible.unclear_fail }
+      (@verdict, @verdict_line) = (:failed(message), line_number)
+    }
     :step(step) => @add_event(edit catalog, line_number, step)
   }
 }
@@ -93,6 +99,7 @@ fn Rebuilder.add_event(edit self, edit catalog: Catalog, line: Int, step: Step) 
   actor = @find_thread(step.thread)
   if @threads[actor].is_joined { fail Impossible.after_join }
   if step.action is :spawn | :join and step.target == step.thread { fail Impossible.own_thread }
+  if step.action is :spawn and step.target == "fail" { fail Impossible.called_fail }
 
   thread = @threads[actor].id
   place = catalog.place_id(step.place)

@@ -75,6 +75,7 @@ test "a run ends at its first failure, even after a pass" {
 
 test "a byte-order mark isn't part of the first thread's number" {
   expect rebuilt("\u{feff}1 read x; 1 read x; pass").history.tracks.size == 1
+  expect rebuilt("\u{feff}\u{feff} read x; \u{feff} read x; pass").history.tracks.size == 1
 }
 
 test "a thread's number may begin with #" {
@@ -92,6 +93,16 @@ test "other lines that begin with # are still comments" {
 test "a damaged line isn't skipped because its thread's number begins with #" {
   expect refusal("1 spawn #2; #2 peek x; pass") == "2: {entries.Malformed.unknown_action.message}"
   expect refusal("#1 spawn #2; #3 read x; pass") == "2: {Impossible.unknown_thread.message}"
+}
+
+test "a thread called fail is refused, and doesn't fail the run" {
+  expect refusal("1 spawn fail; fail read x @ p; pass") == "1: {Impossible.called_fail.message}"
+  expect refusal("fail spawn 2 @ p; 2 read x; pass") == "1: {Impossible.unclear_fail.message}"
+}
+
+test "a failure's message may read as an event, once the log has had one" {
+  expect rebuilt("1 read fail; pass; fail lock timeout @ a.c:3").verdict
+    == :failed("lock timeout @ a.c:3")
 }
 
 test "a log that can't be a whole run is refused" {

@@ -1,7 +1,7 @@
 import ./helpers { study_of }
-import ./programs { log_of, odd_words, plain_log_of, renumbered_log_of, traces_for }
+import ./programs { log_of, plain_log_of, renumbered_log_of, traces_for }
 import ./ranking
-import ./rebuild { rebuild }
+import ./rebuild { BadLog, rebuild }
 
 const good = "2 write x @ set; 3 read x @ get"
 const bad = "3 read x @ get; 2 write x @ set"
@@ -73,21 +73,42 @@ fn full_report(logs: [Text]) -> Text {
   })
 }
 
-fn expect_same_report(seed: u64, numbering: u32, words: [Text]) {
+test "renumbering each run's threads, objects and messages changes nothing" (
+  seed: u64,
+  numbering: u32,
+) {
   var plain = List<Text>(), renumbered = List<Text>()
   for index, trace in traces_for(seed) {
     plain.push(plain_log_of(trace))
-    renumbered.push(renumbered_log_of(trace, u64(numbering) + u64(index), words))
+    renumbered.push(log_of(trace, u64(numbering) + u64(index)))
   }
 
   expect full_report(renumbered) == full_report(plain)
 }
 
-test "renumbering each run's threads, objects and messages changes nothing" (
+test "any word will do as a number, except that a thread called fail is refused" (
   seed: u64,
   numbering: u32,
+  text: Text,
 ) {
-  expect_same_report(seed, numbering, odd_words)
+  drawn = text.replace("@", " ").words().map(word => copy word)
+  words = Set.of(drawn + ["fail", "0", "1", "2", "3", "4", "5", "6", "7"]).keys()
+  var plain = List<Text>(), renumbered = List<Text>()
+  for index, trace in traces_for(seed) {
+    log = renumbered_log_of(trace, u64(numbering) + u64(index), words)
+    if log.starts_with("fail ")
+        or log.lines().any(line => line.words().list() is [_, "spawn", "fail", ..]) {
+      var known = Catalog()
+      expect rebuild(edit known, "a", log) fails BadLog { line: some(_), .. }
+    } else {
+      plain.push(plain_log_of(trace))
+
+      // A text that begins with U+FEFF can only be saved after a byte-order mark.
+      renumbered.push(if log.starts_with("\u{feff}") { "\u{feff}{log}" } else { log })
+    }
+  }
+
+  expect full_report(renumbered) == full_report(plain)
 }
 
 test "what follows a failure changes nothing" (seed: u64, junk: Text) {
