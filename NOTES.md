@@ -27,6 +27,7 @@
 - A log is bad if it has no verdict, if a thread acts before its spawn or after its join, if a lock
   is taken while another thread holds it or released by one that doesn't, or if a message is
   received that wasn't sent.
+- If a thread's number begins with `pass`, a last `pass` needs a line end, or it may be a cut event.
 - Locks are exclusive, and may nest. Semaphores and condition variables can be logged as messages.
 - A message orders its send before its receive, and nothing else, even on an unbuffered channel.
 - A `spawn` or a `new` may reuse a number, which then stands for the new thread or object.

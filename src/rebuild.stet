@@ -11,6 +11,7 @@ table Impossible | message: Str {
   own_thread     | "a thread can't spawn or join itself"
   called_fail    | "a thread can't be called fail, since its events would read as failures"
   unclear_fail   | "this reads both as a failure and as an event of a thread called fail, so reword it"
+  unclear_pass   | "this line has no end, and a thread's number begins with pass, so the log may be cut short"
   lock_is_held   | "another thread still holds this lock"
   lock_not_held  | "this thread doesn't hold the lock"
   not_sent       | "no earlier line sends this message, or it has already been received"
@@ -54,6 +55,13 @@ pub fn rebuild(edit catalog: Catalog, name: Str, log: [u8]) -> Run {
   verdict = rebuilder.verdict else fail BadLog {
     line: none,
     message: "there's no pass or fail line, so the log may be cut short",
+  }
+
+  // A last line that has no end may be all that's left of an event.
+  if verdict is :passed
+      and rebuilder.verdict_line == line_number
+      and rebuilder.thread_numbers.any((number, _) => number.starts_with("pass")) {
+    fail BadLog { line: line_number, message: Impossible.unclear_pass.message }
   }
 
   Run { name, verdict, verdict_line: rebuilder.verdict_line, history: take rebuilder.history }

@@ -1,5 +1,6 @@
 import ./catalog { SeriesId }
 import ./helpers { log }
+import ./programs { log_of, traces_for }
 
 fn rebuilt(short: Str) -> Run {
   var known = Catalog()
@@ -140,4 +141,24 @@ test "a message is received once, after it's sent" {
   not_sent = Impossible.not_sent.message
   expect refusal("1 send q a; {each("1 recv q b", "1 recv r a", "1 recv q")}") == "2: {not_sent}"
   expect refusal("1 send q; 1 recv q; 1 recv q") == "3: {not_sent}"
+}
+
+test "a passing log that's cut short anywhere isn't taken for a passing run" (seed: u64) {
+  whole = log_of(traces_for(seed)[1], seed)
+  expect whole.ends_with("\npass\n")
+  for size in 0..whole.size - 1 {
+    var known = Catalog()
+    cut = whole.bytes[..size]
+    run = rebuild(edit known, "a", cut) catch _ { continue }
+
+    // What's left of a first line can be the whole log of a run with no events.
+    expect run.has_failed() or cut.trim() == "pass".bytes
+  }
+}
+
+test "a last line that may be the start of an event isn't a pass" {
+  expect refusal("1 spawn passenger; pass") == "2: {Impossible.unclear_pass.message}"
+  var known = Catalog()
+  expect not rebuild(edit known, "a", "1 spawn passenger @ p\npass\n").has_failed()
+  expect rebuilt("1 spawn passenger; fail; pass").has_failed()
 }
