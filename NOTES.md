@@ -34,7 +34,8 @@
 - A file that's named twice counts once. A folder's subfolders aren't searched, and a link that
   leads out of the folder is refused.
 - Runs are taken in order of name. In a tie, the ordering with fewer repeats comes first, then one
-  that isn't about taking a lock, and then the one whose events appear first in the logs.
+  that isn't about taking a lock, and then the one whose events appear first in the logs. The same
+  goes for choosing the ordering that stands for two places.
 - A timeline comes from the run where A and B are closest, and shows them, their threads' events on
   either side, and the verdict. If B hadn't happened, it shows how far B's thread or its creator got.
 - A report never shows a log's own numbers, except inside a failure's message. Line numbers lead

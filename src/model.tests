@@ -6,9 +6,9 @@ import ./ranking { rank }
 import ./rebuild { rebuild }
 import ./runs { Run }
 
-data Kind { thread: Text, action: Text, place: Text, target: Text }
-data Key { kind: Kind, earlier: Int }
-data Replay { trace: Trace, keys: List<Key>, pasts: List<Set<Int>> }
+pub data Kind { thread: Text, action: Text, place: Text, target: Text }
+pub data Key { kind: Kind, earlier: Int }
+pub data Replay { trace: Trace, keys: List<Key>, pasts: List<Set<Int>> }
 
 // The runs with the ordering and with its opposite, among the failing and then the passing.
 type Votes = (Int, Int, Int, Int)
@@ -133,6 +133,21 @@ fn suspects(traces: [Trace]) -> Map<(Key, Key), Votes> {
   found
 }
 
+// Returns the best ordering between each two sites, best first, with ties broken as NOTES.md says.
+pub fn ranking_of(traces: [Trace]) -> List<(Key, Key)> {
+  kinds = Set.of(traces.map(replay).flat_map(run => run.keys.map(key => key.kind)))
+  var ranked = suspects(traces).entry_list(), sites = Set<Text>()
+  ranked.sort_by(entry => {
+    (first, second) = entry.key
+    appearance =
+      (kinds.position(first.kind) else 0, kinds.position(second.kind) else 0, first.earlier)
+    (-score(entry.value), first.earlier + second.earlier, first.kind.action == "lock", appearance)
+  })
+
+  ranked.retain(entry => sites.add(sites_of(entry.key.0, entry.key.1)))
+  ranked.map(entry => entry.key)
+}
+
 fn sites_of(first: Key, second: Key) -> Text {
   "{first.kind.action} {first.kind.place} {second.kind.action} {second.kind.place}"
 }
@@ -183,6 +198,9 @@ fn compare_with_model(seed: u64) -> Int {
 
   expect ranked == best and findings.size == best.size
   expect ranked.values().reversed().is_sorted()
+  expect findings.map(
+    found => (key_of(known, found.ordering.first), key_of(known, found.ordering.second))
+  ) == ranking_of(traces)
   findings.size
 }
 

@@ -1,7 +1,7 @@
 // Finds the orderings that best separate the failing runs from the passing ones.
 import ./catalog { Catalog, PlaceId, SeriesId }
 import ./entries { Action }
-import ./evidence { Evidence, weigh }
+import ./evidence { Evidence, Ordering, weigh }
 import ./runs { Run }
 import ./sweep { Column, columns_of, sweep }
 
@@ -38,24 +38,43 @@ pub fn rank(catalog: Catalog, runs: [Run]) -> List<Evidence> {
   for column in columns {
     for rival in rivals_of(catalog, users, column) {
       sites = (site_of(catalog, column.series), site_of(catalog, rival))
-      var to_beat = best.get(sites)?.separation() else 0
+      var to_beat =
+        best.get(sites).map(found => standing(catalog, found.ordering, found.separation()))
       sweep(catalog, runs, column, columns[Int(rival)], (ordering, separation) => {
-        if separation > to_beat and weigh(catalog, runs, ordering) is some(found) {
+        candidate = standing(catalog, ordering, separation)
+        if to_beat is some(leader) and leader <= candidate { return }
+        if weigh(catalog, runs, ordering) is some(found) {
           best[sites] = found
-          to_beat = separation
+          to_beat = candidate
         }
       })
     }
   }
 
-  best.values().sorted_by(found => {
-    (first, second) = (found.ordering.first, found.ordering.second)
+  best.values().sorted_by(found => standing(catalog, found.ordering, found.separation()))
+}
 
-    // Among a long loop's many orderings, one may well fit the runs by luck, so fewer repeats win a
-    // tie. Taking a lock often ties with the work that it guards, and the work says more.
-    repeats = first.index + second.index
-    (-found.separation(), repeats, catalog.series(first.series).action is :lock)
-  })
+// The lower comes first, both between two sites and in the whole ranking.
+data Standing {
+  shortfall: Int,
+  // Among a long loop's many orderings, one may well fit the runs by luck.
+  repeats: Int,
+  // Taking a lock often ties with the work that it guards, and the work says more.
+  is_lock: Bool,
+  // Series are numbered in the order that they appear in the logs.
+  appearance: (Int, Int, Int),
+}
+
+Standing is Ordered
+
+fn standing(catalog: Catalog, ordering: Ordering, separation: Int) -> Standing {
+  (first, second) = (ordering.first, ordering.second)
+  Standing {
+    shortfall: -separation,
+    repeats: first.index + second.index,
+    is_lock: catalog.series(first.series).action is :lock,
+    appearance: (Int(first.series), Int(second.series), first.index),
+  }
 }
 
 fn site_of(catalog: Catalog, id: SeriesId) -> Site {

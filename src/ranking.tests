@@ -87,3 +87,9 @@ test "a one-off outranks a turn of a loop that fits just as well" {
     "{start}; 3 write n; {get}; fail",
   ]) == ["read get0 < write set0: 1", "write p1 < write p2: 1"]
 }
+
+test "of two threads that tie at the same places, the one with fewer repeats is shown" {
+  (start, get) = ("1 spawn 4; 2 read x @ get", "2 read x @ get; 3 read x @ get")
+  expect findings(["{start}; 4 write x @ set; {get}; pass", "{start}; {get}; fail"])
+    == ["read get0 < write set0: 1"]
+}
