@@ -11,9 +11,9 @@ pub data Key { kind: Kind, earlier: Int }
 pub data Replay { trace: Trace, keys: List<Key>, pasts: List<Set<Int>> }
 
 // The runs with the ordering and with its opposite, among the failing and then the passing.
-type Votes = (Int, Int, Int, Int)
+pub type Votes = (Int, Int, Int, Int)
 
-fn replay(trace: Trace) -> Replay {
+pub fn replay(trace: Trace) -> Replay {
   var keys = List<Key>(), pasts = List<Set<Int>>()
   for index, act in trace.acts {
     kind = kind_of(trace.acts[..index + 1])
@@ -52,7 +52,7 @@ fn causes(acts: [Act], earlier: Int, later: Int) -> Bool {
 }
 
 // The nth receive of a channel and an id gets the nth such send.
-fn delivers(acts: [Act], send: Int, receive: Int) -> Bool {
+pub fn delivers(acts: [Act], send: Int, receive: Int) -> Bool {
   (a, b) = (acts[send], acts[receive])
   (a.action, b.action, a.target, a.id) == ("send", "recv", b.target, b.id)
     and count_alike(acts[..send], a) == count_alike(acts[..receive], b)
@@ -77,43 +77,50 @@ fn can_race(a: Act, b: Act) -> Bool {
       or actions is "read write" | "write write" | "lock lock" | "send send" | "recv recv")
 }
 
-fn Replay.had_to_wait(self, thread: Str, event: Int) -> Bool {
-  if @trace.acts.find_last_where(act => belongs(act, thread)) is some(last) {
-    return @pasts[last].has(event)
-  }
-
-  @had_to_wait(thread.cut_last('/').0, event)
+// The last act that anything more from the thread would have to follow.
+pub fn Replay.progress_of(self, thread: Str) -> Int {
+  @trace.acts.find_last_where(act => belongs(act, thread)) else @progress_of(thread.cut_last('/').0)
 }
 
 fn Replay.object_of(self, kind: Kind) -> Text? {
   @trace.acts[try @keys.find_where(key => key.kind == kind)].target
 }
 
+// The row of a finding's table that this run belongs in.
+pub fn Replay.row(self, first: Key, second: Key) -> Text {
+  if @object_of(first.kind) is some(x) and @object_of(second.kind) is some(y) and x != y {
+    return "no evidence"
+  }
+
+  match (@keys.find(first), @keys.find(second)) {
+    (some(a), some(b)) => if a < b { "A, then B" } else { "B, then A" }
+    (some(a), none) => {
+      had_to_wait = @pasts[@progress_of(second.kind.thread)].has(a)
+      if @trace.has_failed and had_to_wait { "no evidence" } else { "A, and no B" }
+    }
+    (none, some(_)) => "B, and no A"
+    (none, none) => "no evidence"
+  }
+}
+
 // Returns none if some run forces the pair.
-fn votes_on(replays: [Replay], first: Key, second: Key) -> Votes? {
+pub fn votes_on(replays: [Replay], first: Key, second: Key) -> Votes? {
   var votes: Votes = (0, 0, 0, 0)
   for run in replays {
     (a, b) = (run.keys.find(first), run.keys.find(second))
     if a is some(x) and b is some(y) and run.pasts[max(x, y)].has(min(x, y)) { return none }
-    if run.object_of(first.kind) is some(x) and run.object_of(second.kind) is some(y) and x != y {
-      continue
-    }
-
-    if b is some(y) and (a else Int.max_value()) > y {
+    row = run.row(first, second)
+    if row.starts_with("A") {
+      if run.trace.has_failed { votes.0 += 1 } else { votes.2 += 1 }
+    } else if row.starts_with("B") {
       if run.trace.has_failed { votes.1 += 1 } else { votes.3 += 1 }
-    } else if a is some(x) {
-      if not run.trace.has_failed {
-        votes.2 += 1
-      } else if b is not none or not run.had_to_wait(second.kind.thread, x) {
-        votes.0 += 1
-      }
     }
   }
 
   votes
 }
 
-fn score(votes: Votes) -> Int { votes.0 * votes.3 - votes.1 * votes.2 }
+pub fn score(votes: Votes) -> Int { votes.0 * votes.3 - votes.1 * votes.2 }
 
 fn suspects(traces: [Trace]) -> Map<(Key, Key), Votes> {
   replays = traces.map(replay)

@@ -213,16 +213,28 @@ fn line_of(act: Act, thread: Str, target: Str, id: Str) -> Text {
   "{thread} {act.action} {target} {name} @ {act.place}\n"
 }
 
+// Blank lines keep a line's number from being its event's.
 fn written(lines: [Text], trace: Trace) -> Text {
-  lines.join("") + if trace.has_failed { "fail\n" } else { "pass\n" }
+  var log = ""
+  for index, line in lines + [if trace.has_failed { "fail\n" } else { "pass\n" }] {
+    log.add(if index % 4 == 3 { "\n{line}" } else { line })
+  }
+
+  log
 }
+
+// The line that has this act, or the verdict if it's just past the last.
+pub fn line_number(index: Int) -> Int { index + 1 + (index + 1) / 4 }
 
 // The tests that use these programs would still pass if they lost their harder cases.
 test "the logs reuse numbers, and their messages overtake each other" {
   var seen = Set<Text>()
   for seed in 0..100 {
     for trace in traces_for(u64(seed)) {
-      lines = log_of(trace, u64(seed)).lines().map(line => line.words().map(word => copy word))
+      lines = log_of(trace, u64(seed))
+        .lines()
+        .filter(line => line != "")
+        .map(line => line.words().map(word => copy word))
       for index, act in trace.acts {
         for earlier, past in trace.acts[..index] {
           if past.target != act.target and lines[earlier][2] == lines[index][2] {

@@ -2,6 +2,7 @@ import ./helpers { study_of }
 import ./programs { log_of, plain_log_of, renumbered_log_of, traces_for }
 import ./ranking
 import ./rebuild { BadLog, rebuild }
+import ./report_model { expected_report }
 
 const good = "2 write x @ set; 3 read x @ get"
 const bad = "3 read x @ get; 2 write x @ set"
@@ -52,6 +53,13 @@ test "it says so when nothing separates the runs" {
     == "2 runs: 1 failing, 1 passing.\nNo order of two racing events goes with the failures.\n"
 }
 
+test "separation is rounded down, at both ends" {
+  expect report_on(List.filled(2000, "{good}; pass") + ["{bad}; pass", "{bad}; fail"])
+    .contains("separation 99.9%")
+  expect report_on(List.filled(2000, "pass") + ["{good}; pass", "{bad}; fail"])
+    .contains("separation under 0.1%")
+}
+
 test "a repeated operation says which time it is" {
   start = "2 write y @ set; 2 write x @ set"
   expect report_on(["{start}; {good}; pass", "{start}; {bad}; fail"])
@@ -64,13 +72,42 @@ test "a log can't send control codes to the terminal" {
   expect text.contains("[2J") and not text.contains("\u{1b}")
 }
 
-fn full_report(logs: [Text]) -> Text {
+fn full_report(
+  logs: [Text],
+  limits: Limits = Limits { findings: 1000, counterexamples: 9 },
+) -> Text {
   var known = Catalog(), rebuilt = List<Run>()
   for index, log in logs { rebuilt.push(rebuild(edit known, "{index}.log", log)) }
-  report(known, rebuilt, ranking.rank(known, rebuilt), Limits {
-    findings: 1000,
-    counterexamples: 9,
-  })
+  report(known, rebuilt, ranking.rank(known, rebuilt), limits)
+}
+
+type Few = Int where 1 <= it <= 4
+
+test "the whole report agrees with the model" (seed: u64, top: Few?, counterexamples: Few) {
+  traces = traces_for(seed)
+  limits = Limits { findings: top else 1000, counterexamples }
+  printed = full_report(traces.map(trace => log_of(trace, seed)), limits)
+  expect unpadded(printed) == unpadded(expected_report(traces, limits.findings, counterexamples))
+}
+
+fn unpadded(text: Str) -> Text {
+  text.lines()
+    .filter(line => not line.is_blank())
+    .map(line => line.words().list().join(" "))
+    .join("\n")
+}
+
+test "the model's reports have every kind of line" {
+  reports = List
+    .filled_by(150, seed => unpadded(expected_report(traces_for(u64(seed)), 1000, 1)))
+    .join("\n")
+  for part in [
+    "A, then B", "A, and no B", "B, then A", "B, and no A", "no evidence", "No counterexamples",
+    "passed with", "failed without", " more", "2nd object", "2nd time", "sent by",
+    "holding box and", "B had not happened", "No order",
+  ] {
+    expect reports.contains(part)
+  }
 }
 
 test "renumbering each run's threads, objects and messages changes nothing" (
@@ -130,7 +167,7 @@ test "a damaged log is refused or reported on" (seed: u64, position: u16, new_by
       if new_byte is some(byte) {
         log[at] = byte
       } else {
-        log.insert((log[..at].find_last('\n') else -1) + 1, '#')
+        log.remove_range((log[..at].find_last('\n') else -1) + 1, at + log[at..].find_or_end('\n'))
       }
     }
 
