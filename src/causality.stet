@@ -10,6 +10,9 @@ type Stamp { thread: Size, clock: Size }
 
 pub type Causality { stamps: List<Stamp> = [], clocks: List<Clock> = [] }
   claim every stamp in @stamps { stamp.clock < @clocks.size }
+  claim every clock in @clocks {
+    every heard in clock { heard <= @stamps.size }
+  }
 
 pub fn Causality.new() -> Causality { Causality {} }
 
@@ -45,7 +48,11 @@ pub fn Causality.add(edit self, thread: Size, previous: Size?, source: Size?) ->
         or (source is some(cause) and (old self).forces(earlier, cause)))
   }
 
-  // What was settled stays settled.
+  // What was settled stays settled, and nothing that's there already has to wait for the new event.
+  claim every earlier in 0..result {
+    @thread_of(earlier) == (old self).thread_of(earlier) and not @forces(result, earlier)
+  }
+
   claim every earlier in 0..result {
     every later in 0..result { @forces(earlier, later) == (old self).forces(earlier, later) }
   }

@@ -1,23 +1,18 @@
 // Rebuilds a run from its log. The log's own numbers for threads and objects go no further.
 import ./catalog { Catalog, ObjectId, Origin, PlaceId, Series, Target, ThreadId, intern }
+import ./causes { Causes }
 import ./entries { Action, Step }
 import ./runs { Event, History, Run, Track, Verdict }
 
 pub data BadLog { line: Int?, message: Text }
 
 table Impossible | message: Str {
-  unknown_thread | "no earlier line spawns this thread, so it can't be matched with other runs"
-  after_join     | "this thread has already been joined"
-  own_thread     | "a thread can't spawn or join itself"
   called_fail    | "a thread can't be called fail, since its events would read as failures"
   unclear_fail   | "this reads both as a failure and as an event of a thread called fail, so reword it"
   unclear_pass   | "this line has no end, and a thread's number begins with pass, so the log may be cut short"
   lock_is_held   | "another thread still holds this lock"
   lock_not_held  | "this thread doesn't hold the lock"
-  not_sent       | "no earlier line sends this message, or it has already been received"
 }
-
-type Thread { id: ThreadId, is_joined: Bool = false }
 
 // `holds` has the holder once for each time that it has taken the lock, since locks may nest.
 type Object { created_as: ObjectId?, holds: List<ThreadId> = [] }
@@ -26,15 +21,13 @@ type Rebuilder {
   verdict: Verdict? = none,
   verdict_line: Int = 0,
   history: History = History {},
-  threads: List<Thread> = [],
+  causes: Causes = Causes(),
+  threads: List<ThreadId> = [],  // in the order that they start
   objects: List<Object> = [],
-  // What the log's numbers stand for just now. A spawn or a new may use one again.
-  thread_numbers: Map<Text, Size> = Map(),
+  // What the log's numbers stand for just now. A new may use one again.
   object_numbers: Map<Text, Size> = Map(),
   creation_counts: Map<(ThreadId, Action, Text), Int> = Map(),
   undeclared_uses: Map<(ThreadId, Action, PlaceId), Set<Size>> = Map(),
-  // The sends that haven't been received, oldest first, by channel and message id.
-  in_flight: Map<(Size, Text), Deque<Size>> = Map(),
 }
 
 pub fn rebuild(edit catalog: Catalog, name: Str, log: [u8]) -> Run {
@@ -45,6 +38,7 @@ pub fn rebuild(edit catalog: Catalog, name: Str, log: [u8]) -> Run {
     rebuilder.read_line(edit catalog, line_number, line) catch e {
       message = match e {
         entries.Malformed(problem) => problem.message
+        causes.Impossible(problem) => problem.message
         Impossible(problem) => problem.message
       }
 
@@ -60,11 +54,12 @@ pub fn rebuild(edit catalog: Catalog, name: Str, log: [u8]) -> Run {
   // A last line that has no end may be all that's left of an event.
   if verdict is :passed
       and rebuilder.verdict_line == line_number
-      and rebuilder.thread_numbers.any((number, _) => number.starts_with("pass")) {
+      and rebuilder.causes.has_thread_starting("pass") {
     fail BadLog { line: line_number, message: Impossible.unclear_pass.message }
   }
 
-  Run { name, verdict, verdict_line: rebuilder.verdict_line, history: take rebuilder.history }
+  history = History { ..take rebuilder.history, order: (take rebuilder.causes).into_order() }
+  Run { name, verdict, verdict_line: rebuilder.verdict_line, history }
 }
 
 fn Rebuilder.has_failed(self) -> Bool { @verdict is some(:failed(_)) }
@@ -94,38 +89,34 @@ fn Rebuilder.read_line(edit self, edit catalog: Catalog, line_number: Int, line:
 // Whether a line that begins with # is an event after all. Where threads may be numbered that way,
 // a damaged line or a missing spawn has to be refused, and not skipped.
 fn Rebuilder.is_event(self, line: [u8]) -> Bool {
-  if line.words().first()?.utf8() is some(word) and @thread_numbers.has(word) { return true }
-  entries.reads_as_event(line)
-    and (@threads.is_empty() or @thread_numbers.any((number, _) => number.starts_with("#")))
+  if line.words().first()?.utf8() is some(word) and @causes.thread_index(word) is not none {
+    return true
+  }
+
+  entries.reads_as_event(line) and (@threads.is_empty() or @causes.has_thread_starting("#"))
 }
 
 fn Rebuilder.add_event(edit self, edit catalog: Catalog, line: Int, step: Step) {
   if @threads.is_empty() {
-    @add_thread(step.thread, catalog.thread_id(Origin { creator: none, label: "main", nth: 1 }))
+    @threads.push(catalog.thread_id(Origin { creator: none, label: "main", nth: 1 }))
   }
 
-  actor = @find_thread(step.thread)
-  if @threads[actor].is_joined { fail Impossible.after_join }
-  if step.action is :spawn | :join and step.target == step.thread { fail Impossible.own_thread }
-  if step.action is :spawn and step.target == "fail" { fail Impossible.called_fail }
-
-  thread = @threads[actor].id
-  place = catalog.place_id(step.place)
   event = @history.events.size
-  var object: Size? = none, source: Size? = none
+  source = @causes.add(step)
+  if step.action is :spawn and step.target == "fail" { fail Impossible.called_fail }
+  if step.action is :recv and source is some(send) { @history.sends[event] = send }
+
+  thread = @threads[@causes.order.thread_of(event)]
+  place = catalog.place_id(step.place)
+  var object: Size? = none
   target: Target = match step.action {
     :spawn => {
       child = catalog.thread_id(@next_origin(thread, step))
-      @add_thread(step.target, child)
+      @threads.push(child)
       @history.frontiers[child] = event
       :thread(child)
     }
-    :join => {
-      joined = @find_thread(step.target)
-      @threads[joined].is_joined = true
-      source = @history.frontiers[@threads[joined].id]
-      :thread(@threads[joined].id)
-    }
+    :join => :thread(@threads[@causes.thread_index(step.target) else panic("it was just joined")])
     :new => {
       id = catalog.object_id(@next_origin(thread, step))
       object = @add_object(step.target, id)
@@ -134,8 +125,7 @@ fn Rebuilder.add_event(edit self, edit catalog: Catalog, line: Int, step: Step) 
     :free | :read | :write | :lock | :unlock | :send | :recv => {
       used = @object_numbers.get(step.target) else @add_object(step.target, none)
       object = used
-      source = @synchronize(used, thread, step, event)
-      if source is some(send) { @history.sends[event] = send }
+      @objects[used].follow_lock(thread, step.action)
       @identify(used, thread, step.action, place)
     }
   }
@@ -143,44 +133,17 @@ fn Rebuilder.add_event(edit self, edit catalog: Catalog, line: Int, step: Step) 
   series = catalog.series_id(Series { thread, action: step.action, place, target })
   @history.events.push(Event { line, series })
   @history.tracks.get_or_insert(series, Track { object, events: [] }).events.push(event)
-  previous: Size? = @history.frontiers.get(thread)
-  @history.frontiers[thread] = @history.order.add(actor, previous, source)
+  @history.frontiers[thread] = event
 }
 
-// Follows locks and messages, and returns the send that the event receives, if any. A lock forces
-// no order, since either thread might have taken it first.
-fn Rebuilder.synchronize(
-  edit self,
-  object: Size,
-  thread: ThreadId,
-  step: Step,
-  event: Size,
-) -> Size? {
-  edit holds = @objects[object].holds
-  match step.action {
-    :lock => {
-      if holds.last() is some(holder) and holder != thread { fail Impossible.lock_is_held }
-      holds.push(thread)
-    }
-    :unlock => if holds.pop() != thread { fail Impossible.lock_not_held }
-    :send => @in_flight.get_or_insert((object, step.name), Deque()).push_back(event)
-    :recv => {
-      edit sends = @in_flight.get((object, step.name)) else fail Impossible.not_sent
-      return sends.pop_front() else fail Impossible.not_sent
-    }
-    :spawn | :join | :new | :free | :read | :write => {}
+// A lock forces no order, since either thread might have taken it first.
+fn Object.follow_lock(edit self, thread: ThreadId, action: Action) {
+  if action is :lock {
+    if @holds.last() is some(holder) and holder != thread { fail Impossible.lock_is_held }
+    @holds.push(thread)
   }
 
-  none
-}
-
-fn Rebuilder.find_thread(self, number: Str) -> Size {
-  @thread_numbers.get(number) else fail Impossible.unknown_thread
-}
-
-fn Rebuilder.add_thread(edit self, number: Str, id: ThreadId) {
-  @thread_numbers[number] = @threads.size
-  @threads.push(Thread { id })
+  if action is :unlock and @holds.pop() != thread { fail Impossible.lock_not_held }
 }
 
 fn Rebuilder.add_object(edit self, number: Str, created_as: ObjectId?) -> Size {

@@ -93,7 +93,7 @@ test "other lines that begin with # are still comments" {
 
 test "a damaged line isn't skipped because its thread's number begins with #" {
   expect refusal("1 spawn #2; #2 peek x; pass") == "2: {entries.Malformed.unknown_action.message}"
-  expect refusal("#1 spawn #2; #3 read x; pass") == "2: {Impossible.unknown_thread.message}"
+  expect refusal("#1 spawn #2; #3 read x; pass") == "2: {causes.Impossible.unknown_thread.message}"
 }
 
 test "a thread called fail is refused, and doesn't fail the run" {
@@ -109,10 +109,11 @@ test "a failure's message may read as an event, once the log has had one" {
 test "a log that can't be a whole run is refused" {
   expect refusal("1 read x") == "0: there's no pass or fail line, so the log may be cut short"
   expect refusal("1 read x; 1 peek x; pass") == "2: {entries.Malformed.unknown_action.message}"
-  expect refusal("1 read x; 2 read x; pass") == "2: {Impossible.unknown_thread.message}"
-  expect refusal("1 join 2; pass") == "1: {Impossible.unknown_thread.message}"
-  expect refusal("1 spawn 2; 1 join 2; 2 read x; pass") == "3: {Impossible.after_join.message}"
-  expect refusal(each("1 spawn 1", "1 join 1")) == "1: {Impossible.own_thread.message}"
+  expect refusal("1 read x; 2 read x; pass") == "2: {causes.Impossible.unknown_thread.message}"
+  expect refusal("1 join 2; pass") == "1: {causes.Impossible.unknown_thread.message}"
+  expect refusal("1 spawn 2; 1 join 2; 2 read x; pass")
+    == "3: {causes.Impossible.after_join.message}"
+  expect refusal(each("1 spawn 1", "1 join 1")) == "1: {causes.Impossible.own_thread.message}"
 }
 
 test "a message forces order, and a lock doesn't" {
@@ -138,7 +139,7 @@ test "a lock may nest, but has one holder" {
 }
 
 test "a message is received once, after it's sent" {
-  not_sent = Impossible.not_sent.message
+  not_sent = causes.Impossible.not_sent.message
   expect refusal("1 send q a; {each("1 recv q b", "1 recv r a", "1 recv q")}") == "2: {not_sent}"
   expect refusal("1 send q; 1 recv q; 1 recv q") == "3: {not_sent}"
 }
