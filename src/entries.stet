@@ -29,7 +29,17 @@ pub table Malformed | message: Str {
   no_place          | "the event has no @ PLACE, which is needed to find it in other runs"
 }
 
+pub spec fn says_pass(line: [u8]) -> Bool { line.trim() == "pass".bytes }
+
+pub spec fn says_fail(line: [u8]) -> Bool {
+  words = line.trim().word_list()
+  words.size > 0 and words[0] == "fail".bytes
+}
+
 pub fn parse(line: [u8]) -> Entry {
+  claim (succeeds and result is :passed) == says_pass(line)
+  claim (succeeds and result is :failed(_)) == says_fail(line)
+
   trimmed = line.trim()
   if trimmed.is_empty() { return :blank }
   if trimmed.starts_with("#") { return :comment }

@@ -58,6 +58,8 @@ fn find_logs(operands: [cli.File]) -> List<LogFile> {
 
 // Leaving a bad log out would skew the counts, so this reports them all and goes no further.
 fn read_runs(edit known: Catalog, files: [LogFile]) -> List<Run> {
+  claim if succeeds { rebuild never failed and result.size == files.size }
+
   var runs = List<Run>(), problems = List<Text>()
   for file in files {
     log = io.read(file.path)

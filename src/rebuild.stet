@@ -1,7 +1,7 @@
 // Rebuilds a run from its log. The log's own numbers for threads and objects go no further.
 import ./catalog { Catalog, ObjectId, Origin, PlaceId, Series, Target, ThreadId, intern }
 import ./causes { Causes }
-import ./entries { Action, Step }
+import ./entries { Action, Step, says_fail, says_pass }
 import ./runs { Event, History, Run, Track, Verdict }
 
 pub data BadLog { line: Int?, message: Text }
@@ -30,10 +30,32 @@ type Rebuilder {
   undeclared_uses: Map<(ThreadId, Action, PlaceId), Set<Size>> = Map(),
 }
 
+const byte_order_mark: [u8] = [0xef, 0xbb, 0xbf]
+
+pub spec fn lines_of(log: [u8]) -> [[u8]] {
+  (log.strip_prefix(byte_order_mark) else log).parts('\n')
+}
+
 pub fn rebuild(edit catalog: Catalog, name: Str, log: [u8]) -> Run {
-  byte_order_mark: [u8] = [0xef, 0xbb, 0xbf]
+  spec lines = lines_of(log)
+
+  // A run has failed if any line says so, and it has only passed if a line says that.
+  claim if succeeds {
+    result.has_failed() == any line in lines { says_fail(line) }
+  }
+
+  claim if succeeds and not result.has_failed() {
+    any line in lines { says_pass(line) }
+  }
+
   var rebuilder = Rebuilder {}, line_number = 0
   for line in (log.strip_prefix(byte_order_mark) else log).split('\n') {
+    invariant 0 <= line_number <= lines.size and _rest.remaining() == lines[line_number..]
+    invariant rebuilder.has_failed() == any at in 0..line_number { says_fail(lines[at]) }
+    invariant if rebuilder.verdict is some(:passed) {
+      any at in 0..line_number { says_pass(lines[at]) }
+    }
+
     line_number += 1
     rebuilder.read_line(edit catalog, line_number, line) catch e {
       message = match e {
@@ -69,6 +91,12 @@ fn Rebuilder.read_line(edit self, edit catalog: Catalog, line_number: Int, line:
   claim if (old self).has_failed() {
     succeeds and identical(self, old self) and identical(catalog, old catalog)
   }
+
+  claim if succeeds {
+    @has_failed() == ((old self).has_failed() or says_fail(line))
+  }
+
+  claim if @verdict is some(:passed) { old @verdict is some(:passed) or says_pass(line) }
 
   if @has_failed() { return }
   match entries.parse(line) {
