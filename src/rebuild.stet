@@ -48,6 +48,24 @@ pub fn rebuild(edit catalog: Catalog, name: Str, log: [u8]) -> Run {
     any line in lines { says_pass(line) }
   }
 
+  // A failing run ends at its first failure. No event comes after that, and no complaint.
+  claim if succeeds and result.has_failed() {
+    lines.find_where(line => says_fail(line)) == result.verdict_line - 1
+      and every event in result.history.events { event.line < result.verdict_line }
+  }
+
+  // The whole run, and all that the catalog learns, can be worked out from the lines up to there.
+  claim if succeeds and result.has_failed() {
+    reading_of(old catalog, lines[..result.verdict_line]) is some(reading)
+      and identical(catalog, reading.catalog)
+      and identical(result, reading.rebuilder.into_run(name, result.verdict))
+      and reading.rebuilder.verdict == result.verdict
+  }
+
+  claim if fails BadLog(bad) and lines.find_where(line => says_fail(line)) is some(failure) {
+    bad.line is some(line) and line <= failure + 1
+  }
+
   var rebuilder = Rebuilder {}, line_number = 0
   for line in (log.strip_prefix(byte_order_mark) else log).split('\n') {
     invariant 0 <= line_number <= lines.size and _rest.remaining() == lines[line_number..]
@@ -55,6 +73,19 @@ pub fn rebuild(edit catalog: Catalog, name: Str, log: [u8]) -> Run {
     invariant if rebuilder.verdict is some(:passed) {
       any at in 0..line_number { says_pass(lines[at]) }
     }
+
+    invariant every event in rebuilder.history.events { event.line <= line_number }
+    invariant if rebuilder.has_failed() {
+      lines.find_where(each => says_fail(each)) == rebuilder.verdict_line - 1
+        and every event in rebuilder.history.events { event.line < rebuilder.verdict_line }
+    }
+
+    invariant reading_of(
+      old catalog,
+      lines[..if rebuilder.has_failed() { rebuilder.verdict_line } else { line_number }],
+    ) is some(reading)
+      and identical(reading.rebuilder, rebuilder)
+      and identical(reading.catalog, catalog)
 
     line_number += 1
     rebuilder.read_line(edit catalog, line_number, line) catch e {
@@ -80,8 +111,12 @@ pub fn rebuild(edit catalog: Catalog, name: Str, log: [u8]) -> Run {
     fail BadLog { line: line_number, message: Impossible.unclear_pass.message }
   }
 
-  history = History { ..take rebuilder.history, order: (take rebuilder.causes).into_order() }
-  Run { name, verdict, verdict_line: rebuilder.verdict_line, history }
+  rebuilder.into_run(name, verdict)
+}
+
+fn Rebuilder.into_run(take self, name: Str, verdict: Verdict) -> Run {
+  history = History { ..take @history, order: (take @causes).into_order() }
+  Run { name, verdict, verdict_line: @verdict_line, history }
 }
 
 fn Rebuilder.has_failed(self) -> Bool { @verdict is some(:failed(_)) }
@@ -198,4 +233,20 @@ fn Rebuilder.identify(
   if @objects[object].created_as is some(id) { return :created(id) }
   edit used = @undeclared_uses.get_or_insert((thread, action, place), Set())
   :undeclared(intern(edit used, object) + 1)
+}
+
+// Only the claims on `rebuild` use a Reading.
+data Reading { rebuilder: Rebuilder, catalog: Catalog }
+
+// What reading just these lines leads to, or none if one is refused.
+spec fn reading_of(catalog: Catalog, lines: [[u8]]) -> Reading? {
+  line = lines.last() else return Reading { rebuilder: Rebuilder {}, catalog }
+  if lines.size > Int.max_value() or line.size > 1 << 48 { return none }
+  (try reading_of(catalog, lines[..lines.size - 1])).after(lines.size, line)
+}
+
+fn Reading.after(self, line_number: Int, line: [u8]) -> Reading? {
+  var next = self
+  next.rebuilder.read_line(edit next.catalog, line_number, line) catch _ { return none }
+  next
 }
