@@ -36,9 +36,20 @@ pub spec fn says_fail(line: [u8]) -> Bool {
   words.size > 0 and words[0] == "fail".bytes
 }
 
+// Whether a line has to be an event, or else is damaged.
+pub spec fn must_be_event(line: [u8]) -> Bool {
+  line.trim().size > 0 and line.trim()[0] != '#' and not says_pass(line) and not says_fail(line)
+}
+
+pub spec fn spells(line: [u8], step: Step) -> Bool {
+  line.size <= 1 << 48 and parse_step(line) returns parsed and identical(parsed, step)
+}
+
 pub fn parse(line: [u8]) -> Entry {
   claim (succeeds and result is :passed) == says_pass(line)
   claim (succeeds and result is :failed(_)) == says_fail(line)
+  claim (fails or result is :step(_)) == must_be_event(line)
+  claim if succeeds and result is :step(step) { spells(line, step) }
 
   trimmed = line.trim()
   if trimmed.is_empty() { return :blank }

@@ -1,7 +1,7 @@
 // Rebuilds a run from its log. The log's own numbers for threads and objects go no further.
 import ./catalog { Catalog, ObjectId, Origin, PlaceId, Series, Target, ThreadId, intern }
-import ./causes { Causes }
-import ./entries { Action, Step, says_fail, says_pass }
+import ./causes { Causes, is_order_of }
+import ./entries { Action, Step, must_be_event, says_fail, says_pass, spells }
 import ./runs { Event, History, Run, Track, Verdict }
 
 pub data BadLog { line: Int?, message: Text }
@@ -36,6 +36,20 @@ pub spec fn lines_of(log: [u8]) -> [[u8]] {
   (log.strip_prefix(byte_order_mark) else log).parts('\n')
 }
 
+// The events are these lines' own, in order, and none is left out.
+spec fn is_transcript(events: [Event], steps: [Step], lines: [[u8]]) -> Bool {
+  events.size == steps.size
+    and every at, event in events {
+      1 <= event.line <= lines.size and spells(lines[event.line - 1], steps[at])
+    }
+    and every at in 1..events.size { events[at - 1].line < events[at].line }
+    and every at, line in lines {
+      if must_be_event(line) {
+        any event in events { event.line == at + 1 }
+      }
+    }
+}
+
 pub fn rebuild(edit catalog: Catalog, name: Str, log: [u8]) -> Run {
   spec lines = lines_of(log)
 
@@ -46,6 +60,14 @@ pub fn rebuild(edit catalog: Catalog, name: Str, log: [u8]) -> Run {
 
   claim if succeeds and not result.has_failed() {
     any line in lines { says_pass(line) }
+  }
+
+  // Every event up to the failure or the end is read, and is forced to follow just its causes.
+  claim if succeeds {
+    spec history = result.history
+    spec end = if result.has_failed() { result.verdict_line } else { lines.size }
+    is_transcript(history.events, history.steps, lines[..end])
+      and is_order_of(history.order, history.steps)
   }
 
   // A failing run ends at its first failure. No event comes after that, and no complaint.
@@ -80,10 +102,10 @@ pub fn rebuild(edit catalog: Catalog, name: Str, log: [u8]) -> Run {
         and every event in rebuilder.history.events { event.line < rebuilder.verdict_line }
     }
 
-    invariant reading_of(
-      old catalog,
-      lines[..if rebuilder.has_failed() { rebuilder.verdict_line } else { line_number }],
-    ) is some(reading)
+    spec done = lines[..if rebuilder.has_failed() { rebuilder.verdict_line } else { line_number }]
+
+    invariant is_transcript(rebuilder.history.events, rebuilder.causes.steps, done)
+    invariant reading_of(old catalog, done) is some(reading)
       and identical(reading.rebuilder, rebuilder)
       and identical(reading.catalog, catalog)
 
@@ -115,7 +137,8 @@ pub fn rebuild(edit catalog: Catalog, name: Str, log: [u8]) -> Run {
 }
 
 fn Rebuilder.into_run(take self, name: Str, verdict: Verdict) -> Run {
-  history = History { ..take @history, order: (take @causes).into_order() }
+  steps = @causes.steps
+  history = History { ..take @history, steps, order: (take @causes).into_order() }
   Run { name, verdict, verdict_line: @verdict_line, history }
 }
 

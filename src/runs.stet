@@ -2,6 +2,7 @@
 // they appear.
 import ./catalog { Catalog, Operation, SeriesId, ThreadId }
 import ./causality { Causality }
+import ./entries { Step }
 
 pub const no_events: [Size] = []
 
@@ -14,6 +15,8 @@ pub data Track { object: Size?, events: List<Size> }
 
 pub data History {
   events: List<Event> = [],
+  // Each event as its line spells it.
+  steps: ProofOnly<List<Step>> = proof_only([]),
   order: Causality = Causality(),
   tracks: Map<SeriesId, Track> = Map(),
   // Each thread's last event, or the one that started it if it has done nothing.
