@@ -1,9 +1,11 @@
 // Finds each event's direct causes in a log's own words, and keeps the order that they force.
+part guarantees
+
 import ./causality { Causality }
-import ./entries { Step }
+import ./entries { Action, Step }
 
 // The last step that the thread which now has this number took, or else the one that started it.
-pub spec fn latest(steps: [Step], number: Str) -> Int? {
+spec fn latest(steps: [Step], number: Str) -> Int? {
   claim if result is some(at) { 0 <= at < steps.size }
 
   step = steps.last() else return none
@@ -15,7 +17,7 @@ pub spec fn latest(steps: [Step], number: Str) -> Int? {
 }
 
 // The sends with this id that are waiting on the channel which now has this number, oldest first.
-pub spec fn waiting(steps: [Step], channel: Str, id: Str) -> [Int] {
+spec fn waiting(steps: [Step], channel: Str, id: Str) -> [Int] {
   claim every send in result { 0 <= send < steps.size }
 
   step = steps.last() else return []
@@ -31,7 +33,7 @@ pub spec fn waiting(steps: [Step], channel: Str, id: Str) -> [Int] {
 
 // What a step waits for besides its own thread: the end of the thread that it joins, or the send
 // that it receives.
-pub spec fn source(before: [Step], step: Step) -> Int? {
+spec fn source(before: [Step], step: Step) -> Int? {
   match step.action {
     :join => latest(before, step.target)
     :recv => waiting(before, step.target, step.name).first()
@@ -46,9 +48,15 @@ spec fn leads_to(order: Causality, earlier: Size, cause: Int?) -> Bool {
     and order.forces(earlier, at)
 }
 
+spec fn is_all_sent(steps: [Step]) -> Bool {
+  every at, step in steps {
+    if step.action is :recv { source(steps[..at], step) is not none }
+  }
+}
+
 // Each step comes after its two direct causes, after all that they come after, and nothing else.
 pub spec fn is_order_of(order: Causality, steps: [Step]) -> Bool {
-  order.event_count() == steps.size and every later in 0..steps.size {
+  order.event_count() == steps.size and is_all_sent(steps) and every later in 0..steps.size {
     every earlier in 0..steps.size {
       order.forces(earlier, later)
         == (earlier == later
