@@ -63,6 +63,13 @@ pub fn weigh(catalog: Catalog, runs: [Run], ordering: Ordering) -> Evidence? {
   }
 }
 
+// What `weigh` promises, for its callers to pass on.
+pub spec fn Evidence.is_true_of(self, catalog: Catalog, runs: [Run]) -> Bool {
+  not runs.any(run => orders_pair(run, @ordering))
+    and is_true_count(@failing, catalog, runs, @ordering, true)
+    and is_true_count(@passing, catalog, runs, @ordering, false)
+}
+
 fn tally(catalog: Catalog, runs: [Run], ordering: Ordering, has_failed: Bool) -> Tally {
   claim result.total() == runs.count(run => run.has_failed() == has_failed)
   claim is_true_count(result, catalog, runs, ordering, has_failed)

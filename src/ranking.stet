@@ -32,15 +32,24 @@ type Users = Map<Size, List<SeriesId>>
 
 // Returns the best ordering for each pair of sites, best first.
 pub fn rank(catalog: Catalog, runs: [Run]) -> List<Evidence> {
+  // No run forces a finding's two events into order, and its counts are of these very runs.
+  claim every found in result { found.is_true_of(catalog, runs) }
+
   users = runs.map(run => if run.has_failed() { Users() } else { users_of(run) })
   var best = Map<(Site, Site), Evidence>()
   columns = columns_of(catalog, runs)
   for column in columns {
+    invariant every _, found in best { found.is_true_of(catalog, runs) }
+
     for rival in rivals_of(catalog, users, column) {
+      invariant every _, found in best { found.is_true_of(catalog, runs) }
+
       sites = (site_of(catalog, column.series), site_of(catalog, rival))
       var to_beat =
         best.get(sites).map(found => standing(catalog, found.ordering, found.separation()))
       sweep(catalog, runs, column, columns[Int(rival)], (ordering, separation) => {
+        invariant every _, found in best { found.is_true_of(catalog, runs) }
+
         candidate = standing(catalog, ordering, separation)
         if to_beat is some(leader) and leader <= candidate { return }
         if weigh(catalog, runs, ordering) is some(found) {
