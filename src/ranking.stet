@@ -42,14 +42,10 @@ pub fn rank(catalog: Catalog, runs: [Run]) -> List<Evidence> {
     invariant every _, found in best { found.is_true_of(catalog, runs) }
 
     for rival in rivals_of(catalog, users, column) {
-      invariant every _, found in best { found.is_true_of(catalog, runs) }
-
       sites = (site_of(catalog, column.series), site_of(catalog, rival))
       var to_beat =
         best.get(sites).map(found => standing(catalog, found.ordering, found.separation()))
       sweep(catalog, runs, column, columns[Int(rival)], (ordering, separation) => {
-        invariant every _, found in best { found.is_true_of(catalog, runs) }
-
         candidate = standing(catalog, ordering, separation)
         if to_beat is some(leader) and leader <= candidate { return }
         if weigh(catalog, runs, ordering) is some(found) {
