@@ -61,3 +61,9 @@ test "the runs that are shown have both events, as close together as can be" {
 
   expect text.contains("Failing run 3.log:") and text.contains("Passing run 1.log:")
 }
+
+test "a lock that nests keeps its place among those that are held" {
+  set = "1 new m outer; 1 new k inner; 2 lock m; 2 lock k; 2 lock m; 2 unlock m; 2 write x"
+  expect best_timelines(["{set}; 3 read x; pass", "3 read x; fail"])
+    .contains("holding outer and inner")
+}

@@ -25,6 +25,11 @@ expect_exit 0 "$PROGRAM" runs
 expect_text out 'separation 100.0%'
 expect_text out 'A: main/reader reads an object at a.c:9'
 
+if [ -w /dev/full ]; then
+  expect_exit 3 sh -c '"$PROGRAM" runs > /dev/full'
+  expect_text err 'output was lost'
+fi
+
 : > runs/empty.log
 expect_exit 1 "$PROGRAM" runs
 expect_text err 'runs/empty.log'
