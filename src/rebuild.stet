@@ -6,12 +6,13 @@ import ./runs { Event, History, Run, Track, Verdict }
 
 pub data BadLog { line: Int?, message: Text }
 
-table Impossible | message: Str {
-  called_fail    | "a thread can't be called fail, since its events would read as failures"
-  unclear_fail   | "this reads both as a failure and as an event of a thread called fail, so reword it"
-  unclear_pass   | "this line has no end, and a thread's number begins with pass, so the log may be cut short"
-  lock_is_held   | "another thread still holds this lock"
-  lock_not_held  | "this thread doesn't hold the lock"
+table Impossible  | message: Str {
+  called_fail     | "a thread can't be called fail, since its events would read as failures"
+  unclear_fail    | "this reads both as a failure and as an event of a thread called fail, so reword it"
+  unclear_pass    | "this line has no end, and a thread's number begins with pass, so the log may be cut short"
+  unclear_comment | "no earlier line spawns this thread. If a comment here or above reads as an event, reword it"
+  lock_is_held    | "another thread still holds this lock"
+  lock_not_held   | "this thread doesn't hold the lock"
 }
 
 // `holds` has the holder once for each time that it has taken the lock, since locks may nest.
@@ -113,6 +114,8 @@ pub fn rebuild(edit catalog: Catalog, name: Str, log: [u8]) -> Run {
     rebuilder.read_line(edit catalog, line_number, line) catch e {
       message = match e {
         entries.Malformed(problem) => problem.message
+        causes.Impossible(:unknown_thread) if rebuilder.causes.has_thread_starting("#") =>
+          Impossible.unclear_comment.message
         causes.Impossible(problem) => problem.message
         Impossible(problem) => problem.message
       }

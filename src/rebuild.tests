@@ -93,7 +93,11 @@ test "other lines that begin with # are still comments" {
 
 test "a damaged line isn't skipped because its thread's number begins with #" {
   expect refusal("1 spawn #2; #2 peek x; pass") == "2: {entries.Malformed.unknown_action.message}"
-  expect refusal("#1 spawn #2; #3 read x; pass") == "2: {causes.Impossible.unknown_thread.message}"
+  expect refusal("#1 spawn #2; #3 read x; pass") == "2: {Impossible.unclear_comment.message}"
+}
+
+test "a first comment that reads as an event is refused, with advice" {
+  expect refusal("# new run @ noon; 1 read x; pass") == "2: {Impossible.unclear_comment.message}"
 }
 
 test "a thread called fail is refused, and doesn't fail the run" {
