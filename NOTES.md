@@ -11,6 +11,9 @@
 - **May a thread be called `fail`?** `fail lock timeout @ a.c:3` is both a failure and an event of
   that thread, and a wrong guess would flip a verdict. So we refuse the log, and also one that begins
   with such a line. To allow it, the format would need a verdict that no event can look like.
+- **Is `#2 read x @ p` a comment?** Not if the log has a thread whose number begins with `#`, or has
+  had no event yet. So a heading such as `# new run @ noon` gets its log refused. And if the spawn of
+  a log's only such thread is lost, its lines do pass for comments.
 - SPEC.md gives no format for the logs, so README.md defines one.
 
 ## Rules that must always hold
@@ -28,6 +31,7 @@
   is taken while another thread holds it or released by one that doesn't, or if a message is
   received that wasn't sent.
 - If a thread's number begins with `pass`, a last `pass` needs a line end, or it may be a cut event.
+  A log that's just the word `pass` is a passing run with no events.
 - Locks are exclusive, and may nest. Semaphores and condition variables can be logged as messages.
 - A message orders its send before its receive, and nothing else, even on an unbuffered channel.
 - A `spawn` or a `new` may reuse a number, which then stands for the new thread or object.

@@ -138,6 +138,8 @@ pub type Causes {
   mail: Mail = Mail {},
 }
   claim is_order_of(@order, @steps)
+
+  // The rest say why the next step will keep that true.
   claim @mail.follows(@steps)
   claim every number: Text { @threads.get(number)?.latest == latest(@steps, number) }
   claim @thread_count > 0
