@@ -167,3 +167,7 @@ test "a last line that may be the start of an event isn't a pass" {
   expect not rebuild(edit known, "a", "1 spawn passenger @ p\npass\n").has_failed()
   expect rebuilt("1 spawn passenger; fail; pass").has_failed()
 }
+
+test "a last line that may be the start of an event isn't a failure" {
+  expect refusal("1 spawn failover; fail").starts_with("2: this line has no end")
+}
