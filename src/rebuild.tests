@@ -1,6 +1,6 @@
 import ./catalog { SeriesId }
 import ./helpers { log }
-import ./programs { log_of, traces_for }
+import ./programs { log_of, renumbered_log_of, traces_for }
 
 fn rebuilt(short: Str) -> Run {
   var known = Catalog()
@@ -148,16 +148,22 @@ test "a message is received once, after it's sent" {
   expect refusal("1 send q; 1 recv q; 1 recv q") == "3: {not_sent}"
 }
 
-test "a passing log that's cut short anywhere isn't taken for a passing run" (seed: u64) {
-  whole = log_of(traces_for(seed)[1], seed)
-  expect whole.ends_with("\npass\n")
+const like_verdicts: List<Text> = [
+  "pass", "pass1", "passed", "passenger", "fail1", "fail:", "failed", "failover",
+]
+
+test "a log that's cut anywhere before its verdict is refused" (seed: u64) {
+  // The first trace fails, and the second passes.
+  trace = traces_for(seed)[each(0, 1)]
+  whole = each(log_of(trace, seed), renumbered_log_of(trace, seed, like_verdicts))
+  expect whole.ends_with("pass\n") or whole.ends_with("fail\n")
   for size in 0..whole.size - 1 {
     var known = Catalog()
     cut = whole.bytes[..size]
-    run = rebuild(edit known, "a", cut) catch _ { continue }
 
     // What's left of a first line can be the whole log of a run with no events.
-    expect run.has_failed() or cut.trim() == "pass".bytes
+    if cut == "pass".bytes or cut == "fail".bytes { continue }
+    expect rebuild(edit known, "a", cut) fails BadLog { .. }
   }
 }
 
