@@ -23,15 +23,15 @@
 3. Nothing that happened after a run's first failure is offered as its cause.
 4. The counts are true: each run is counted once, and every counterexample is owned up to.
 5. Each two places in my code are ranked by their best ordering, and no better one is missed.
-6. A damaged or unfinished log is never taken for a passing run.
+6. A damaged or unfinished log is never given a verdict that its run didn't have.
 
 ## Other rules
 - One bad log stops the report, and every bad log is named, with its first bad line.
 - A log is bad if it has no verdict, if a thread acts before its spawn or after its join, if a lock
   is taken while another thread holds it or released by one that doesn't, or if a message is
   received that wasn't sent.
-- If a thread's number begins with `pass`, a last `pass` needs a line end, or it may be a cut event.
-  A log that's just the word `pass` is a passing run with no events.
+- If a thread's number begins with `pass` or `fail`, that word needs a line end when it's the whole
+  last line, or it may be a cut event. A log that's just one of those words is a run with no events.
 - Locks are exclusive, and may nest. Semaphores and condition variables can be logged as messages.
 - A message orders its send before its receive, and nothing else, even on an unbuffered channel.
 - A `spawn` or a `new` may reuse a number, which then stands for the new thread or object.

@@ -9,7 +9,7 @@ pub data BadLog { line: Int?, message: Text }
 table Impossible  | message: Str {
   called_fail     | "a thread can't be called fail, since its events would read as failures"
   unclear_fail    | "this reads both as a failure and as an event of a thread called fail, so reword it"
-  unclear_pass    | "this line has no end, and a thread's number begins with pass, so the log may be cut short"
+  unclear_verdict | "this line has no end, and a thread's number begins with it, so the log may be cut short"
   unclear_comment | "no earlier line spawns this thread. If a comment here or above reads as an event, reword it"
   lock_is_held    | "another thread still holds this lock"
   lock_not_held   | "this thread doesn't hold the lock"
@@ -130,10 +130,8 @@ pub fn rebuild(edit catalog: Catalog, name: Str, log: [u8]) -> Run {
   }
 
   // A last line that has no end may be all that's left of an event.
-  if verdict is :passed
-      and rebuilder.verdict_line == line_number
-      and rebuilder.causes.has_thread_starting("pass") {
-    fail BadLog { line: line_number, message: Impossible.unclear_pass.message }
+  if rebuilder.verdict_line == line_number and rebuilder.could_begin_event(verdict) {
+    fail BadLog { line: line_number, message: Impossible.unclear_verdict.message }
   }
 
   rebuilder.into_run(name, verdict)
@@ -146,6 +144,13 @@ fn Rebuilder.into_run(take self, name: Str, verdict: Verdict) -> Run {
 }
 
 fn Rebuilder.has_failed(self) -> Bool { @verdict is some(:failed(_)) }
+
+fn Rebuilder.could_begin_event(self, verdict: Verdict) -> Bool {
+  match verdict {
+    :passed => @causes.has_thread_starting("pass")
+    :failed(message) => message.is_empty() and @causes.has_thread_starting("fail")
+  }
+}
 
 fn Rebuilder.read_line(edit self, edit catalog: Catalog, line_number: Int, line: [u8]) {
   // Once the run has failed, no line changes anything, or is even an error.

@@ -168,12 +168,15 @@ test "a log that's cut anywhere before its verdict is refused" (seed: u64) {
 }
 
 test "a last line that may be the start of an event isn't a pass" {
-  expect refusal("1 spawn passenger; pass") == "2: {Impossible.unclear_pass.message}"
+  expect refusal("1 spawn passenger; pass") == "2: {Impossible.unclear_verdict.message}"
   var known = Catalog()
   expect not rebuild(edit known, "a", "1 spawn passenger @ p\npass\n").has_failed()
   expect rebuilt("1 spawn passenger; fail; pass").has_failed()
 }
 
 test "a last line that may be the start of an event isn't a failure" {
-  expect refusal("1 spawn failover; fail").starts_with("2: this line has no end")
+  expect refusal("1 spawn failover; fail") == "2: {Impossible.unclear_verdict.message}"
+  var known = Catalog()
+  expect rebuild(edit known, "a", "1 spawn failover @ p\nfail\n").has_failed()
+  expect rebuilt(each("1 spawn failover; fail why", "1 spawn passenger; fail")).has_failed()
 }
