@@ -1,5 +1,6 @@
 // Checks that the cost of a report stays in proportion to its logs. A test counts the bytes that
 // are allocated and the steps that are taken, so these limits don't depend on the machine.
+import random
 import tasks
 import ./catalog { Catalog }
 import ./ranking { rank }
@@ -27,4 +28,59 @@ test "a thread for each of 5,000 tasks" {
   }
 
   expect report_in_proportion([log + "pass\n", log + "fail\n"]).starts_with("2 runs")
+}
+
+type Family = flat | tree | chain
+
+// How a thread and its creator hear from each other.
+type Contact = detached | joined | reply | barrier
+
+fn creator_of(thread: Int, family: Family) -> Int {
+  match family {
+    :flat => 0
+    :tree => (thread - 1) / 3
+    :chain => thread - 1
+  }
+}
+
+// Threads start in batches, and each does some work of its own.
+fn crowded_log(threads: Int, batch_size: Int, family: Family, contact: Contact) -> Text {
+  var log = "", rng = random.new(1)
+  for first in 1..=threads by batch_size {
+    var batch =
+      List.filled_by(batch_size, index => (creator_of(first + index, family), first + index))
+    for (creator, thread) in batch { log.add("{creator} spawn {thread} @ a\n") }
+    rng.shuffle(edit batch)
+    for (creator, thread) in batch {
+      log.add("{thread} write x{thread} @ b\n")
+      if contact is :reply | :barrier { log.add(message(thread, creator)) }
+    }
+
+    rng.shuffle(edit batch)
+    for (creator, thread) in batch {
+      if contact is :barrier { log.add(message(creator, thread)) }
+    }
+
+    // A thread that has been joined can't start any more.
+    if contact is :joined and family is :flat {
+      for (creator, thread) in batch { log.add("{creator} join {thread} @ e\n") }
+    }
+  }
+
+  if contact is :joined and family is not :flat {
+    for thread in reverse 1..threads + 1 {
+      log.add("{creator_of(thread, family)} join {thread} @ e\n")
+    }
+  }
+
+  log
+}
+
+fn message(from: Int, to: Int) -> Text {
+  "{from} send {from}-{to} @ c\n{to} recv {from}-{to} @ d\n"
+}
+
+test "many threads, however they start and wait for each other" {
+  log = crowded_log(4000, each(1, 4000), each(Family.all), each(Contact.all))
+  expect report_in_proportion([log + "pass\n", "fail\n"]).starts_with("2 runs")
 }
