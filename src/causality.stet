@@ -1,17 +1,16 @@
 // Which events of one run are forced to come before which others, kept as vector clocks.
 // Events are numbered in the order they're added, and threads by small numbers.
+import ./clocks { Clock, Clocks }
 
-// An event comes after every event of thread t whose number is below `clock[t]`.
-type Clock = List<Size>
-
-// An event shares its predecessor's clock unless it hears from another thread, so a clock's entry
+// An event comes after every event of thread t whose number is below its clock's entry for t.
+// It shares its predecessor's clock unless it hears from another thread, so a clock's entry
 // for the event's own thread is out of date, and isn't used.
-type Stamp { thread: Size, clock: Size }
+type Stamp { thread: Size, clock: Clock }
 
-pub type Causality { stamps: List<Stamp> = [], clocks: List<Clock> = [] }
-  claim every stamp in @stamps { stamp.clock < @clocks.size }
-  claim every clock in @clocks {
-    every heard in clock { heard <= @stamps.size }
+pub type Causality { stamps: List<Stamp> = [], clocks: Clocks = Clocks() }
+  claim every stamp in @stamps { @clocks.has(stamp.clock) }
+  claim every stamp in @stamps {
+    every thread: Size { @clocks.at(stamp.clock, thread) <= @stamps.size }
   }
 
 pub fn Causality.new() -> Causality { Causality {} }
@@ -57,13 +56,9 @@ pub fn Causality.add(edit self, thread: Size, previous: Size?, source: Size?) ->
     every later in 0..result { @forces(earlier, later) == (old self).forces(earlier, later) }
   }
 
-  if source is none and previous is some(event) and @thread_of(event) == thread {
-    @stamps.push(@stamps[event])
-  } else {
-    @clocks.push(merged(@clock_after(previous), @clock_after(source)))
-    @stamps.push(Stamp { thread, clock: @clocks.size - 1 })
-  }
-
+  own = @heard_from(previous, thread)
+  news = @heard_from(source, thread)
+  @stamps.push(Stamp { thread, clock: @clocks.merged(own, news) })
   @stamps.size - 1
 }
 
@@ -72,29 +67,24 @@ fn Causality.horizon(self, event: Size, thread: Size) -> Size {
   require event < @event_count()
 
   stamp = @stamps[event]
-  if stamp.thread == thread { event + 1 } else { entry(@clocks[stamp.clock], thread) }
+  if stamp.thread == thread { event + 1 } else { @clocks.entry(stamp.clock, thread) }
 }
 
-// Returns the whole clock of a cause, with its own thread's entry up to date.
-fn Causality.clock_after(self, cause: Size?) -> Clock {
+// Returns what a cause tells `listener` of the other threads.
+fn Causality.heard_from(edit self, cause: Size?, listener: Size) -> Clock {
   require cause is not some(event) or event < @event_count()
+  claim @stamps == old @stamps and @clocks.keeps(old @clocks) and @clocks.has(result)
   claim every thread: Size {
-    entry(result, thread) == if cause is some(event) { @horizon(event, thread) } else { 0 }
+    if thread == listener {
+      @clocks.at(result, thread) <= @stamps.size
+    } else {
+      @clocks.at(result, thread)
+        == if cause is some(event) { (old self).horizon(event, thread) } else { 0 }
+    }
   }
 
-  event = cause else return []
+  event = cause else return clocks.blank
   stamp = @stamps[event]
-  size = max(@clocks[stamp.clock].size, stamp.thread + 1)
-  List.filled_by(size, thread => @horizon(event, thread))
-}
-
-// A clock ends at the last thread that it has heard from.
-fn entry(clock: [Size], thread: Size) -> Size { clock.get(thread) else 0 }
-
-fn merged(a: [Size], b: [Size]) -> Clock {
-  claim every thread: Size {
-    entry(result, thread) == max(entry(a, thread), entry(b, thread))
-  }
-
-  List.filled_by(max(a.size, b.size), thread => max(entry(a, thread), entry(b, thread)))
+  if stamp.thread == listener { return stamp.clock }
+  @clocks.with_entry(stamp.clock, stamp.thread, event + 1)
 }
