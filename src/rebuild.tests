@@ -162,7 +162,7 @@ test "a log that's cut anywhere before its verdict is refused" (seed: u64) {
     cut = whole.bytes[..size]
 
     // What's left of a first line can be the whole log of a run with no events.
-    if cut == "pass".bytes or cut == "fail".bytes { continue }
+    if cut.trim() == "pass".bytes or cut.trim() == "fail".bytes { continue }
     expect rebuild(edit known, "a", cut) fails BadLog { .. }
   }
 }
