@@ -14,11 +14,13 @@ fn report_on(logs: [Text]) -> Text {
   report(known, rebuilt, rank(known, rebuilt), Limits { findings: 5, counterexamples: 3 })
 }
 
+fn line_count(logs: [Text]) -> Int { logs.sum(log => log.count("\n")) }
+
 const bytes_per_line = 1500
 
-fn report_in_proportion(logs: [Text]) -> Text {
-  lines = logs.sum(log => log.count("\n"))
-  tasks.isolated(limits: tasks.Limits { memory: lines * bytes_per_line }, () => report_on(logs))
+fn report_in_memory(logs: [Text]) -> Text {
+  memory = bytes_per_line * line_count(logs)
+  tasks.isolated(limits: tasks.Limits { memory }, () => report_on(logs))
 }
 
 test "a thread for each of 5,000 tasks" {
@@ -27,7 +29,7 @@ test "a thread for each of 5,000 tasks" {
     log.add("0 spawn {task} @ a\n{task} write x{task} @ b\n0 join {task} @ c\n")
   }
 
-  expect report_in_proportion([log + "pass\n", log + "fail\n"]).starts_with("2 runs")
+  expect report_in_memory([log + "pass\n", log + "fail\n"]).starts_with("2 runs")
 }
 
 type Family = flat | tree | chain
@@ -82,5 +84,20 @@ fn message(from: Int, to: Int) -> Text {
 
 test "many threads, however they start and wait for each other" {
   log = crowded_log(4000, each(1, 4000), each(Family.all), each(Contact.all))
-  expect report_in_proportion([log + "pass\n", "fail\n"]).starts_with("2 runs")
+  expect report_in_memory([log + "pass\n", "fail\n"]).starts_with("2 runs")
+}
+
+const time_per_line = 20us
+
+fn report_in_time(logs: [Text]) -> Text {
+  cpu = time_per_line * line_count(logs)
+  tasks.isolated(limits: tasks.Limits { cpu: :total(cpu) }, () => report_on(logs))
+}
+
+test "two threads that each count to 10,000" {
+  start = "0 spawn 1 @ a\n0 spawn 2 @ a\n"
+  one = "1 read n @ b\n1 write n @ b\n".repeat(10_000)
+  other = "2 read n @ b\n2 write n @ b\n".repeat(10_000)
+  expect report_in_time(["{start}{one}{other}pass\n", "{start}{other}{one}fail\n"])
+    .contains("separation 100.0%")
 }
