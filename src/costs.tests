@@ -101,3 +101,28 @@ test "two threads that each count to 10,000" {
   expect report_in_time(["{start}{one}{other}pass\n", "{start}{other}{one}fail\n"])
     .contains("separation 100.0%")
 }
+
+// Threads 1 and 2 take turns at a loop, each for up to `burst` steps at a time. After a turn, one
+// may send the other a message, which forces all that went before.
+fn looping_log(edit rng: random.Rng, steps: Int, burst: Int, message_chance: F64) -> Text {
+  var log = "0 spawn 1 @ a\n0 spawn 2 @ a\n", left = [steps, steps], turn = rng.below(2)
+  while left.sum() > 0 {
+    count = min(left[turn], rng.between(1, burst))
+    left[turn] -= count
+    log.add("{turn + 1} write n @ b\n".repeat(count))
+    if rng.chance(message_chance) { log.add(message(turn + 1, 2 - turn)) }
+    turn = 1 - turn
+  }
+
+  log
+}
+
+test "long loops, however far they drift apart and whatever forces them" (seed: u64) {
+  (burst, message_chance) = (each(1, 100, 5000, 100_000), each(0.0, 0.2, 1.0))
+  var rng = random.new(seed), logs = List<Text>()
+  for verdict in ["pass", "fail", "pass", "fail"] {
+    logs.push("{looping_log(edit rng, 5000, burst, message_chance)}{verdict}\n")
+  }
+
+  expect report_in_time(logs).starts_with("4 runs")
+}
