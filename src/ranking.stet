@@ -3,7 +3,7 @@ import ./catalog { Catalog, PlaceId, SeriesId }
 import ./entries { Action }
 import ./evidence { Evidence, Ordering, weigh }
 import ./runs { Run }
-import ./sweep { Column, columns_of, sweep }
+import ./sweep { Column, Score, columns_of, sweep }
 
 // Whether it can matter which of two actions on one object comes first.
 table conflicts(a: Action, b: Action) -> Bool {
@@ -36,28 +36,27 @@ pub fn rank(catalog: Catalog, runs: [Run]) -> List<Evidence> {
   claim every found in result { found.is_true_of(catalog, runs) }
 
   users = runs.map(run => if run.has_failed() { Users() } else { users_of(run) })
-  var best = Map<(Site, Site), Evidence>()
+  var best = Map<(Site, Site), Candidate>()
   columns = columns_of(catalog, runs)
   for column in columns {
-    invariant every _, found in best { found.is_true_of(catalog, runs) }
-
     for rival in rivals_of(catalog, users, column) {
       sites = (site_of(catalog, column.series), site_of(catalog, rival))
-      var to_beat =
-        best.get(sites).map(found => standing(catalog, found.ordering, found.separation()))
-      sweep(catalog, runs, column, columns[Int(rival)], (ordering, separation) => {
-        candidate = standing(catalog, ordering, separation)
-        if to_beat is some(leader) and leader <= candidate { return }
-        if weigh(catalog, runs, ordering) is some(found) {
-          best[sites] = found
-          to_beat = candidate
-        }
+      floor = best.get(sites)?.separation else 1
+      sweep(catalog, runs, column, columns[Int(rival)], floor, (ordering, separation) => {
+        candidate = Candidate { ordering, separation }
+        edit leader = best.get_or_insert(sites, candidate)
+        if candidate.standing(catalog) < leader.standing(catalog) { leader = candidate }
+        leader.separation
       })
     }
   }
 
-  best.values().sorted_by(found => standing(catalog, found.ordering, found.separation()))
+  best.values().sorted_by(candidate => candidate.standing(catalog)).map(candidate => {
+    weigh(catalog, runs, candidate.ordering) else panic("the sweep proposes no forced pair")
+  })
 }
+
+data Candidate { ordering: Ordering, separation: Score }
 
 // The lower comes first, both between two sites and in the whole ranking.
 data Standing {
@@ -72,10 +71,10 @@ data Standing {
 
 Standing is Ordered
 
-fn standing(catalog: Catalog, ordering: Ordering, separation: Int) -> Standing {
-  (first, second) = (ordering.first, ordering.second)
+fn Candidate.standing(self, catalog: Catalog) -> Standing {
+  (first, second) = (@ordering.first, @ordering.second)
   Standing {
-    shortfall: -separation,
+    shortfall: -@separation,
     repeats: first.index + second.index,
     is_lock: catalog.series(first.series).action is :lock,
     appearance: (Int(first.series), Int(second.series), first.index),

@@ -1,6 +1,7 @@
 // Scores all the orderings between two series together. Two loops of n steps have n² orderings, and
 // asking every run about each would take far too long. But a series' events are in order, so one
-// number, how many of them came first, says what a run thinks of them all.
+// number, how many of them came first, says what a run thinks of them all. The score can only
+// change at those numbers, so nothing between them is visited.
 import ./catalog { Catalog, Operation, SeriesId }
 import ./evidence { Ordering, is_blameless }
 import ./runs { Run, no_events }
@@ -31,35 +32,46 @@ type Lane {
   run: read Run,
   firsts: [Size],
   seconds: [Size],
+  is_silent: Bool = false,        // the two touch different objects, so it can only force them
   second_frontier: Size? = none,  // only needed if the run failed, and has firsts
-  overtaken: Size = 0,  // how many seconds came before the current first, or all if it's missing
+  // These count seconds, and only go up from one first to the next.
+  awaited: Size = 0,              // those that are forced to come before the current first
+  overtaken: Size = 0,            // those that did come before it, or all if it's missing
+  unblocked: Size = 0,            // those that aren't forced to come after it
 }
 
-// Counts of runs, in the same terms as a Tally.
+// Counts of runs, in the same terms as a Tally, and of those that force the pair.
 data Counts {
   failing_with: Int = 0,
   failing_opposite: Int = 0,
   passing_with: Int = 0,
   passing_opposite: Int = 0,
+  forcing: Int = 0,
 }
 
-// Calls `propose` with the separation of each ordering that has a positive one, and that some
-// passing run reverses. Whether it's forced is left to `evidence.weigh`.
+// A separation that's worth reporting.
+pub type Score = Int where it >= 1
+
+// Proposes the orderings that no run forces, that some passing run reverses, and whose separation
+// is at least `floor`. Each call of `propose` returns the floor from then on. Where one first
+// scores the same against several seconds in a row, only the earliest is proposed, since a tie goes
+// to the fewest repeats.
 pub fn sweep(
   catalog: Catalog,
   runs: [Run],
   first: Column,
   second: Column,
-  propose: fn(Ordering, Int),
+  floor: Score,
+  propose: fn(Ordering, Score) -> Score,
 ) {
   var lanes = lanes_of(catalog, runs, first, second)
-  var changes = List<Counts>()
+  var changes = Changes {}, least = floor
   for index in 0..(lanes.map(lane => lane.firsts.size).max() else 0) {
     // Below `low` no failing run has the ordering, and from `high` on no passing run reverses it.
     var low = Int.max_value(), high = 0
     for edit lane in lanes {
       lane.advance(index)
-      if index >= lane.firsts.size { continue }
+      if lane.is_silent or index >= lane.firsts.size { continue }
       if lane.run.has_failed() {
         low = min(low, lane.overtaken)
       } else {
@@ -68,27 +80,33 @@ pub fn sweep(
     }
 
     if low >= high { continue }
-    changes.clear()
-    changes.grow_to(high - low + 1, Counts {})
-    for lane in lanes { lane.vote(index, low, edit changes) }
+    changes.reset(low, high)
+    for lane in lanes { lane.vote(index, edit changes) }
 
-    var counts = Counts {}
-    for second_index in low..high {
-      counts.add(changes[second_index - low])
-      separation = counts.failing_with * counts.passing_opposite
-        - counts.failing_opposite * counts.passing_with
-      if separation <= 0 { continue }
-      ordering = Ordering {
-        first: Operation { series: first.series, index },
-        second: Operation { series: second.series, index: second_index },
+    // Finding what's forced costs more than all the rest, and few firsts score well enough to ask.
+    var best = 0
+    changes.for_each((_, counts) => { best = max(best, counts.separation()) })
+    if best < least { continue }
+    for edit lane in lanes { lane.veto(index, edit changes) }
+
+    var previous = 0
+    changes.for_each((second_index, counts) => {
+      separation = if counts.forcing > 0 { 0 } else { counts.separation() }
+      if separation >= least and separation != previous {
+        ordering = Ordering {
+          first: Operation { series: first.series, index },
+          second: Operation { series: second.series, index: second_index },
+        }
+
+        least = propose(ordering, separation)
       }
 
-      propose(ordering, separation)
-    }
+      previous = separation
+    })
   }
 }
 
-// Returns a lane for each run that isn't silent about every ordering of the two series.
+// Returns a lane for each run that has either series.
 fn lanes_of(catalog: Catalog, runs: [Run], first: Column, second: Column) -> List<Lane> {
   second_thread = catalog.series(second.series).thread
   var lanes = List<Lane>(), others = second.cells[..]
@@ -98,16 +116,15 @@ fn lanes_of(catalog: Catalog, runs: [Run], first: Column, second: Column) -> Lis
       others = others[1..]
     }
 
-    var seconds = no_events
+    var seconds = no_events, is_silent = false
     if others.first() is some(other) and other.run == cell.run {
       others = others[1..]
-      if other.object != cell.object { continue }
-      seconds = other.events
+      (seconds, is_silent) = (other.events, other.object != cell.object)
     }
 
     run = runs[cell.run]
     second_frontier = if run.has_failed() { run.frontier(catalog, second_thread) } else { none }
-    lanes.push(Lane { run, firsts: cell.events, seconds, second_frontier })
+    lanes.push(Lane { run, firsts: cell.events, seconds, is_silent, second_frontier })
   }
 
   for other in others {
@@ -126,23 +143,40 @@ fn Lane.advance(edit self, index: Size) {
   while @overtaken < @seconds.size and @seconds[@overtaken] < @firsts[index] { @overtaken += 1 }
 }
 
-// Adds this run to `changes`, whose running totals are the counts for the seconds from `low` on.
-fn Lane.vote(self, index: Size, low: Size, edit changes: [Counts]) {
-  end = changes.size - 1
-  turn = (@overtaken - low).clamp(0, end)
-  has_first = index < @firsts.size
+// Counts this run for or against each second.
+fn Lane.vote(self, index: Size, edit changes: Changes) {
+  if @is_silent { return }
+  with_first = if index < @firsts.size { 1 } else { 0 }
   if @run.has_failed() {
-    changes[0].failing_opposite += 1
-    changes[turn].failing_opposite -= 1
-    if has_first { changes[turn].failing_with += 1 }
-    if has_first and is_blameless(@run, @firsts[index], @second_frontier) {
-      changes[(@seconds.size - low).clamp(0, end)].failing_with -= 1
+    changes.add(0, Counts { failing_opposite: 1 })
+    changes.add(@overtaken, Counts { failing_opposite: -1, failing_with: with_first })
+    if index < @firsts.size and is_blameless(@run, @firsts[index], @second_frontier) {
+      changes.add(@seconds.size, Counts { failing_with: -1 })
     }
   } else {
-    changes[0].passing_opposite += 1
-    changes[turn].passing_opposite -= 1
-    if has_first { changes[turn].passing_with += 1 }
+    changes.add(0, Counts { passing_opposite: 1 })
+    changes.add(@overtaken, Counts { passing_opposite: -1, passing_with: with_first })
   }
+}
+
+// Rules out the seconds that this run forces to come before the first, or after it.
+fn Lane.veto(edit self, index: Size, edit changes: Changes) {
+  first = @firsts.get(index) else return
+  order = @run.history.order
+  while @awaited < @overtaken and order.forces(@seconds[@awaited], first) { @awaited += 1 }
+  @unblocked = max(@unblocked, @overtaken)
+  while @unblocked < @seconds.size and not order.forces(first, @seconds[@unblocked]) {
+    @unblocked += 1
+  }
+
+  for (from, to) in [(0, @awaited), (@unblocked, @seconds.size)] {
+    changes.add(from, Counts { forcing: 1 })
+    changes.add(to, Counts { forcing: -1 })
+  }
+}
+
+fn Counts.separation(self) -> Int {
+  @failing_with * @passing_opposite - @failing_opposite * @passing_with
 }
 
 fn Counts.add(edit self, change: Counts) {
@@ -150,4 +184,43 @@ fn Counts.add(edit self, change: Counts) {
   @failing_opposite += change.failing_opposite
   @passing_with += change.passing_with
   @passing_opposite += change.passing_opposite
+  @forcing += change.forcing
+}
+
+// The counts for the seconds in `low..high`, kept as how each differs from the one before. The
+// range can be as long as a loop, so nothing may go through all of it.
+type Changes {
+  low: Int = 0,
+  high: Int = 0,
+  at_offset: List<Counts?> = [],
+  offsets: List<Int> = [],  // those that have a change
+}
+
+fn Changes.reset(edit self, low: Int, high: Int) {
+  for offset in @offsets { @at_offset[offset] = none }
+  @offsets.clear()
+  @at_offset.grow_to(high - low, none)
+  (@low, @high) = (low, high)
+}
+
+// Adds to the counts of this second and all later ones.
+inline fn Changes.add(edit self, second: Int, change: Counts) {
+  if second >= @high { return }
+  offset = max(second - @low, 0)
+  if edit @at_offset[offset] is some(sum) {
+    sum.add(change)
+  } else {
+    @at_offset[offset] = change
+    @offsets.push(offset)
+  }
+}
+
+// Visits each second at which the counts may change, in order.
+fn Changes.for_each(edit self, visit: fn(Int, Counts)) {
+  var counts = Counts {}
+  @offsets.sort()
+  for offset in @offsets {
+    counts.add(@at_offset[offset] else panic("it's listed"))
+    visit(@low + offset, counts)
+  }
 }

@@ -1,6 +1,6 @@
 import ./helpers { study_of }
 
-type Move = read_x | write_x | write_y | signal
+type Move = read_x | write_x | write_y | signal | reply
 
 // Thread 2 reads and thread 3 writes.
 fn short_log(moves: [Move], has_failed: Bool) -> Text {
@@ -9,12 +9,15 @@ fn short_log(moves: [Move], has_failed: Bool) -> Text {
     :write_x => "3 write x; "
     :write_y => "3 write y; "
     :signal => "2 send q; 3 recv q; "
+    :reply => "3 send r; 2 recv r; "
   })
 
   "1 spawn 2; 1 spawn 3; {lines.join("")}{if has_failed { "fail" } else { "pass" }}"
 }
 
-test "proposes just the orderings that asking each run would" (drawn: List<(List<Move>, Bool)>) {
+test "proposes just the changes of score that asking each run would find" (
+  drawn: List<(List<Move>, Bool)>,
+) {
   sample = short_log([:write_x, :read_x], false)
   study = study_of([sample] + drawn.map(((moves, has_failed)) => short_log(moves, has_failed)))
   events = study.runs[0].history.events
@@ -26,20 +29,31 @@ test "proposes just the orderings that asking each run would" (drawn: List<(List
     study.runs,
     columns[Int(reads)],
     columns[Int(writes)],
-    (ordering, separation) => { proposed[ordering] = separation },
+    1,
+    (ordering, separation) => {
+      proposed[ordering] = separation
+      1
+    },
   )
 
   longest = study.runs.map(run => run.history.events.size).max() else 0
   for read_index in 0..longest {
+    var previous: Int? = none
     for write_index in 0..longest {
       ordering = Ordering {
         first: Operation { series: reads, index: read_index },
         second: Operation { series: writes, index: write_index },
       }
 
-      found = evidence.weigh(study.catalog, study.runs, ordering) else continue
-      is_suspect = found.separation() > 0 and found.passing.reversed > 0
-      expect proposed.get(ordering) == if is_suspect { some(found.separation()) } else { none }
+      var score: Int? = none
+      if evidence.weigh(study.catalog, study.runs, ordering) is some(found)
+          and found.separation() > 0
+          and found.passing.reversed > 0 {
+        score = found.separation()
+      }
+
+      expect proposed.get(ordering) == if score == previous { none } else { score }
+      previous = score
     }
   }
 }
