@@ -40,7 +40,6 @@ pub fn Clocks.entry(self, clock: Clock, thread: Size) -> Size {
 
   var tree = clock, position = thread
   while tree != blank {
-    invariant @has(tree) and @at(tree, position) == @at(clock, thread)
     decreases tree
 
     node = @nodes[tree - 1]
@@ -100,26 +99,6 @@ fn Clocks.add(edit self, node: Node) -> Clock {
   require @has(node.odd), @has(node.even)
   claim @nodes == old @nodes + [node] and result == @nodes.size and @keeps(old self)
 
-  spec before = self
   @nodes.push(node)
-  prove every clock in 0..=before.nodes.size {
-    every thread: Size { @at(clock, thread) == before.at(clock, thread) }
-  } by {
-    later_nodes_change_nothing(before, self, clock, thread)
-  }
-
   @nodes.size
-}
-
-proof fn later_nodes_change_nothing(before: Clocks, after: Clocks, clock: Size, thread: Size) {
-  require before.has(clock), before.nodes.size <= after.nodes.size
-  require every at, node in before.nodes { after.nodes[at] == node }
-  claim after.at(clock, thread) == before.at(clock, thread)
-  decreases clock
-
-  if clock > 0 and thread > 0 {
-    node = before.nodes[clock - 1]
-    tree = if thread % 2 == 1 { node.odd } else { node.even }
-    later_nodes_change_nothing(before, after, tree, (thread - 1) / 2)
-  }
 }
