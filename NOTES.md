@@ -8,6 +8,26 @@
   this commonest kind of order bug can't be found.
 - **What if two events are forced into order in some runs, and free in others?** We take "never"
   strictly, and drop the pair. If the cause is which message came first, the sends are still ranked.
+  But one run with a chance message hides a race that all the others show, and the report doesn't
+  say so. It could list such pairs apart, or count that run as giving no evidence.
+- **Should `new` be required?** Without it, a finding can be false, with no warning:
+  - If a thread writes y and then x in one run, and only x in another, x is its 2nd object and then
+    its 1st. A later read of x gets "no earlier B" in the second run, though the write came first.
+  - An address that's freed and handed out again is taken for the same object, since that's just
+    what a use after free looks like. So there, renumbering does change the findings.
+- **Can a use race with its `new`?** We take a lock that's used before its `new` for another object,
+  since its address may have been reused. So that bug is missed, unless the setup is a `write`.
+- **Should a log mark where it begins and ends?** Events may follow `pass`, and a PLACE is any text,
+  so some damage can't be seen, against rule 6:
+  - Two runs that were appended to one file are read as one, if their first threads share a number.
+  - A lost line end makes `2 read x @ a.c:3fail` an event, and the failure is lost.
+  - A log that's cut after `pass` loses any later `fail`.
+  - A first line that's cut down to the word `pass` or `fail` is a run with no events.
+- **Should a misused lock be a finding?** An unlock by the wrong thread may be the very bug, and Go
+  allows it. We refuse the log, which stops the whole report.
+- **Does an unbuffered send wait for its receiver?** A log doesn't say which channels are unbuffered,
+  so what the receiver did before may be shown racing with what the sender does after. Logging a
+  reply message avoids that.
 - **May a thread be called `fail`?** `fail lock timeout @ a.c:3` is both a failure and an event of
   that thread, and a wrong guess would flip a verdict. So we refuse the log, and also one that begins
   with such a line. To allow it, the format would need a verdict that no event can look like.
