@@ -71,3 +71,142 @@ test "a reader that goes away ends the tool with 141" with scenarios {
     expect process.wait_for_exit(1m) == 141
   })
 }
+
+// Each log's name and its lines, which may be joined by "; ".
+type Files = List<(Text, Text)>
+
+fn expect_result(logs: Files, expected: CommandResult) {
+  files = logs.map(((name, lines)) => (copy name, lines.replace("; ", "\n") + "\n"))
+  scenarios.run(
+    main,
+    autostart: false,
+    files: files.map(file => (file.0[..], file.1.bytes)),
+    () => {
+      expect run_command(files.map(file => file.0).join(" ")) == expected
+    },
+  )
+}
+
+fn expect_report(logs: Files, report: Str) {
+  expect_result(logs, CommandResult { exit_code: 0, stdout: "{report}\n" })
+}
+
+const filler_and_user = "1 spawn 2 filler @ main.c:1; 1 spawn 3 user @ main.c:2"
+
+test "a write isn't missing because its object was the first that its thread met" with scenarios {
+  logs: Files = [
+    ("f1.log", "{filler_and_user}; 2 write x @ fill.c:8; 3 read x @ use.c:3; fail too few"),
+    (
+      "p1.log",
+      """
+        {filler_and_user}
+        2 write y @ fill.c:8
+        2 write x @ fill.c:8
+        3 read x @ use.c:3
+        pass
+        """,
+    ),
+  ]
+
+  expect_report(logs, """
+    2 runs: 1 failing, 1 passing.
+    No order of two racing events goes with the failures.
+    """)
+}
+
+test "a run that wrote another object still lacks the write" with scenarios {
+  logs: Files = [
+    ("f1.log", "{filler_and_user}; 2 write x @ fill.c:8; 3 read x @ use.c:3; fail too few"),
+    ("f2.log", "{filler_and_user}; 2 write y @ fill.c:8; 3 read x @ use.c:3; fail empty"),
+    (
+      "p1.log",
+      """
+        {filler_and_user}
+        2 write y @ fill.c:8
+        2 write x @ fill.c:8
+        3 read x @ use.c:3
+        pass
+        """,
+    ),
+  ]
+
+  expect_report(logs, """
+    3 runs: 2 failing, 1 passing.
+    1 suspect ordering.
+
+    1. A with no earlier B: separation 50.0%
+       A: main/user reads an object at use.c:3
+       B: main/filler writes its 2nd object at fill.c:8
+
+                    failing  passing
+       A, and no B        1        0
+       B, then A          0        1
+       no evidence        1        0
+
+       Counterexamples:
+         1 failed without this order: f1.log
+
+       Failing run f2.log:
+            line  thread       event            place
+               3  main/filler  writes object 2  fill.c:8
+         A     4  main/user    reads object 1   use.c:3
+         It failed on line 5: empty
+         B had not happened by then.
+
+       Passing run p1.log:
+            line  thread       event            place
+               3  main/filler  writes object 2  fill.c:8
+         B     4  main/filler  writes object 1  fill.c:8
+         A     5  main/user    reads object 1   use.c:3
+         It passed on line 6.
+    """)
+}
+
+test "a read isn't missing because its object was the first that its thread met" with scenarios {
+  logs: Files = [
+    ("f1.log", "{filler_and_user}; 3 read y @ use.c:3; 3 read x @ use.c:3; fail empty"),
+    ("f2.log", "{filler_and_user}; 2 write x @ fill.c:8; 3 read x @ use.c:3; fail too few"),
+    (
+      "p1.log",
+      """
+        {filler_and_user}
+        3 read y @ use.c:3
+        2 write x @ fill.c:8
+        3 read x @ use.c:3
+        pass
+        """,
+    ),
+  ]
+
+  expect_report(logs, """
+    3 runs: 2 failing, 1 passing.
+    1 suspect ordering.
+
+    1. A with no earlier B: separation 50.0%
+       A: main/user reads its 2nd object at use.c:3
+       B: main/filler writes an object at fill.c:8
+
+                    failing  passing
+       A, and no B        1        0
+       B, then A          0        1
+       no evidence        1        0
+
+       Counterexamples:
+         1 failed without this order: f2.log
+
+       Failing run f1.log:
+            line  thread     event               place
+               1  main       starts main/filler  main.c:1
+               3  main/user  reads object 2      use.c:3
+         A     4  main/user  reads object 1      use.c:3
+         It failed on line 5: empty
+         B had not happened by then.
+
+       Passing run p1.log:
+            line  thread       event            place
+               3  main/user    reads object 2   use.c:3
+         B     4  main/filler  writes object 1  fill.c:8
+         A     5  main/user    reads object 1   use.c:3
+         It passed on line 6.
+    """)
+}
