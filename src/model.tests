@@ -1,6 +1,7 @@
 // A slow model of the ranking, written from README.md. It tries every pair in every run, and
 // follows causes one at a time.
 import ./catalog { Catalog, Operation }
+import ./evidence { Ordering, observe }
 import ./programs { Act, Trace, is_declared, log_of, traces_for }
 import ./ranking { rank }
 import ./rebuild { rebuild }
@@ -86,6 +87,15 @@ fn Replay.object_of(self, kind: Kind) -> Text? {
   @trace.acts[try @keys.find_where(key => key.kind == kind)].target
 }
 
+// Whether some act is of this kind and on this object, except that it has another nth.
+fn Replay.counts_differently(self, kind: Kind, object: Str) -> Bool {
+  any at, key in @keys {
+    @trace.acts[at].target == object
+      and key.kind != kind
+      and Kind { ..key.kind, target: kind.target } == kind
+  }
+}
+
 // The row of a finding's table that this run belongs in.
 pub fn Replay.row(self, first: Key, second: Key) -> Text {
   if @object_of(first.kind) is some(x) and @object_of(second.kind) is some(y) and x != y {
@@ -94,6 +104,8 @@ pub fn Replay.row(self, first: Key, second: Key) -> Text {
 
   match (@keys.find(first), @keys.find(second)) {
     (some(a), some(b)) => if a < b { "A, then B" } else { "B, then A" }
+    (some(a), none) if @counts_differently(second.kind, @trace.acts[a].target) => "no evidence"
+    (none, some(b)) if @counts_differently(first.kind, @trace.acts[b].target) => "no evidence"
     (some(a), none) => {
       had_to_wait = @pasts[@progress_of(second.kind.thread)].has(a)
       if @trace.has_failed and had_to_wait { "no evidence" } else { "A, and no B" }
@@ -212,6 +224,55 @@ fn compare_with_model(seed: u64) -> Int {
 }
 
 test "the ranking agrees with the model" (seed: u64) { _ = compare_with_model(seed) }
+
+// Returns each ordering that some run has the opposite of, with both acts on one object.
+fn reversed_orderings(replays: [Replay], rebuilt: [Run]) -> Set<Ordering> {
+  var orderings = Set<Ordering>()
+  for number, run in replays {
+    operations = List.filled_by(run.keys.size, at => {
+      Operation { series: rebuilt[number].history.events[at].series, index: run.keys[at].earlier }
+    })
+
+    for later, first in operations {
+      for earlier, second in operations[..later] {
+        if can_race(run.trace.acts[earlier], run.trace.acts[later]) {
+          orderings.add(Ordering { first, second })
+        }
+      }
+    }
+  }
+
+  orderings
+}
+
+// This goes by what each object really is, and not by the rules for matching objects.
+test "a run that's counted as lacking an event really lacks it" (seed: u64) {
+  replays = traces_for(seed).map(replay)
+  var known = Catalog(), rebuilt = List<Run>()
+  for run in replays {
+    rebuilt.push(rebuild(edit known, "a", log_of(run.trace, seed)))
+  }
+
+  for ordering in reversed_orderings(replays, rebuilt) {
+    (first, second) = (key_of(known, ordering.first), key_of(known, ordering.second))
+    for number, run in replays {
+      seen = observe(known, rebuilt[number], ordering)
+      if seen is not :first_alone | :second_alone { continue }
+      (present, absent) = if seen is :first_alone { (first, second) } else { (second, first) }
+      object = run.object_of(present.kind)
+      times = run.trace.acts.count(act => {
+        Kind {
+          thread: act.thread,
+          action: act.action,
+          place: act.place,
+          target: absent.kind.target,
+        } == absent.kind and object == act.target
+      })
+
+      expect times <= absent.earlier
+    }
+  }
+}
 
 test "a run forces just what following its causes does" (seed: u64) {
   for index, trace in traces_for(seed) {
