@@ -11,8 +11,6 @@
   But one run with a chance message hides a race that all the others show, and the report doesn't
   say so. It could list such pairs apart, or count that run as giving no evidence.
 - **Should `new` be required?** Without it, a finding can be false, with no warning:
-  - If a thread writes y and then x in one run, and only x in another, x is its 2nd object and then
-    its 1st. A later read of x gets "no earlier B" in the second run, though the write came first.
   - An address that's freed and handed out again is taken for the same object, since that's just
     what a use after free looks like. So there, renumbering does change the findings.
 - **Can a use race with its `new`?** We take a lock that's used before its `new` for another object,
@@ -44,6 +42,7 @@
 4. The counts are true: each run is counted once, and every counterexample is owned up to.
 5. Each two places in my code are ranked by their best ordering, and no better one is missed.
 6. A damaged or unfinished log is never given a verdict that its run didn't have.
+7. No run is counted as lacking an event just because it met its objects in another order.
 
 ## Other rules
 - One bad log stops the report, and every bad log is named, with its first bad line.

@@ -135,10 +135,16 @@ pub fn observe(catalog: Catalog, run: Run, ordering: Ordering) -> Observation {
   match (run.event_of(ordering.first), run.event_of(ordering.second)) {
     (some(first), some(second)) => if first < second { :in_order } else { :reversed }
     (some(first), none) => {
-      frontier = run.frontier(catalog, catalog.series(ordering.second.series).thread)
+      missing = catalog.series(ordering.second.series)
+      if run.counts_differently(missing, run.object_of(ordering.first.series)) { return :silent }
+      frontier = run.frontier(catalog, missing.thread)
       if is_blameless(run, first, frontier) { :silent } else { :first_alone }
     }
-    (none, some(_)) => :second_alone
+    (none, some(_)) => {
+      missing = catalog.series(ordering.first.series)
+      if run.counts_differently(missing, run.object_of(ordering.second.series)) { return :silent }
+      :second_alone
+    }
     (none, none) => :silent
   }
 }

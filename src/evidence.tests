@@ -31,6 +31,28 @@ test "what a run can say about an ordering" {
   expect observed("{start}; 2 read x; 3 write y; fail") == :silent
 }
 
+test "an event isn't missing if its thread counted the object as another nth" {
+  study = study_of([
+    "{start}; 3 write y; 2 read z; 3 write x; 2 read x; pass",
+    each(
+      "{start}; 2 read z; 3 write x; 2 read x",
+      "{start}; 2 read z; 2 read x; 3 write x",
+      "{start}; 3 write y; 3 write x; 2 read x",
+      "{start}; 2 read x; 3 write y; 3 write x",
+    ) + each("; pass", "; fail"),
+    "{start}; 2 read z; 2 read x; 3 write x @ elsewhere; 3 read x; 1 write x; fail; 3 write x",
+  ])
+
+  events = study.runs[0].history.events
+  ordering = Ordering {
+    first: Operation { series: events[5].series, index: 0 },
+    second: Operation { series: events[4].series, index: 0 },
+  }
+
+  expect observe(study.catalog, study.runs[1], ordering) == :silent
+  expect observe(study.catalog, study.runs[2], ordering) == :first_alone
+}
+
 test "an event isn't blamed for getting ahead of a thread that had to wait for it" {
   expect observed("{start}; 2 read x; 2 send q; 3 recv q; fail") == :silent
   expect observed("1 spawn 2 reader; 2 read x; 1 join 2; fail") == :silent

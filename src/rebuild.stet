@@ -1,5 +1,5 @@
 // Rebuilds a run from its log. The log's own numbers for threads and objects go no further.
-import ./catalog { Catalog, ObjectId, Origin, PlaceId, Series, Target, ThreadId, intern }
+import ./catalog { Catalog, ObjectId, Origin, PlaceId, Series, Target, ThreadId }
 import ./causes { Causes, is_order_of }
 import ./entries { Action, Step, must_be_event, says_fail, says_pass, spells }
 import ./runs { Event, History, Run, Track, Verdict }
@@ -28,7 +28,7 @@ type Rebuilder {
   // What the log's numbers stand for just now. A new may use one again.
   object_numbers: Map<Text, Size> = Map(),
   creation_counts: Map<(ThreadId, Action, Text), Int> = Map(),
-  undeclared_uses: Map<(ThreadId, Action, PlaceId), Set<Size>> = Map(),
+  undeclared_counts: Map<(ThreadId, Action, PlaceId), Int> = Map(),
 }
 
 const byte_order_mark: [u8] = [0xef, 0xbb, 0xbf]
@@ -262,8 +262,11 @@ fn Rebuilder.identify(
   place: PlaceId,
 ) -> Target {
   if @objects[object].created_as is some(id) { return :created(id) }
-  edit used = @undeclared_uses.get_or_insert((thread, action, place), Set())
-  :undeclared(intern(edit used, object) + 1)
+  if @history.nths.get((thread, action, place, object)) is some(nth) { return :undeclared(nth) }
+  edit count = @undeclared_counts.get_or_insert((thread, action, place), 0)
+  count += 1
+  @history.nths[(thread, action, place, object)] = count
+  :undeclared(count)
 }
 
 // Only the claims on `rebuild` use a Reading.

@@ -1,8 +1,8 @@
 // One run of the test, up to its first failure. Events and objects are numbered in the order that
 // they appear.
-import ./catalog { Catalog, Operation, SeriesId, ThreadId }
+import ./catalog { Catalog, Operation, PlaceId, Series, SeriesId, ThreadId }
 import ./causality { Causality }
-import ./entries { Step }
+import ./entries { Action, Step }
 
 pub const no_events: [Size] = []
 
@@ -23,6 +23,8 @@ pub data History {
   frontiers: Map<ThreadId, Size> = Map(),
   // The send that each receive took.
   sends: Map<Size, Size> = Map(),
+  // Which nth object each one with no `new` was, to a thread that did an action to it at a place.
+  nths: Map<(ThreadId, Action, PlaceId, Size), Int> = Map(),
 }
 
 pub data Run { name: Text, verdict: Verdict, verdict_line: Int, history: History }
@@ -43,6 +45,16 @@ pub fn Run.touch_different_objects(self, a: SeriesId, b: SeriesId) -> Bool {
   @history.tracks.get(a) is some(one)
     and @history.tracks.get(b) is some(other)
     and one.object != other.object
+}
+
+pub fn Run.object_of(self, series: SeriesId) -> Size? { (try @history.tracks.get(series)).object }
+
+// Whether the series' thread did its action at its place to `object`, but as another nth object.
+pub fn Run.counts_differently(self, series: Series, object: Size?) -> Bool {
+  series.target is :undeclared(nth)
+    and object is some(met)
+    and @history.nths.get((series.thread, series.action, series.place, met)) is some(counted)
+    and counted != nth
 }
 
 // Returns the last event that anything more from `thread` would have to follow. If the thread was

@@ -2,7 +2,7 @@
 // asking every run about each would take far too long. But a series' events are in order, so one
 // number, how many of them came first, says what a run thinks of them all. The score can only
 // change at those numbers, so nothing between them is visited.
-import ./catalog { Catalog, Operation, SeriesId }
+import ./catalog { Catalog, Operation, Series, SeriesId }
 import ./evidence { Ordering, is_blameless }
 import ./runs { Run, no_events }
 
@@ -106,32 +106,46 @@ pub fn sweep(
   }
 }
 
-// Returns a lane for each run that has either series.
+// Returns a lane for each run that has either series, unless it only lacks the other because it
+// counted their object differently.
 fn lanes_of(catalog: Catalog, runs: [Run], first: Column, second: Column) -> List<Lane> {
-  second_thread = catalog.series(second.series).thread
+  (first_series, second_series) = (catalog.series(first.series), catalog.series(second.series))
   var lanes = List<Lane>(), others = second.cells[..]
   for cell in first.cells {
     while others.first() is some(other) and other.run < cell.run {
-      lanes.push(Lane { run: runs[other.run], firsts: no_events, seconds: other.events })
+      if lane_without(first_series, runs, other) is some(lane) { lanes.push(lane) }
       others = others[1..]
     }
 
+    run = runs[cell.run]
     var seconds = no_events, is_silent = false
     if others.first() is some(other) and other.run == cell.run {
       others = others[1..]
       (seconds, is_silent) = (other.events, other.object != cell.object)
+    } else if run.counts_differently(second_series, cell.object) {
+      continue
     }
 
-    run = runs[cell.run]
-    second_frontier = if run.has_failed() { run.frontier(catalog, second_thread) } else { none }
+    second_frontier = if run.has_failed() {
+      run.frontier(catalog, second_series.thread)
+    } else {
+      none
+    }
+
     lanes.push(Lane { run, firsts: cell.events, seconds, is_silent, second_frontier })
   }
 
   for other in others {
-    lanes.push(Lane { run: runs[other.run], firsts: no_events, seconds: other.events })
+    if lane_without(first_series, runs, other) is some(lane) { lanes.push(lane) }
   }
 
   lanes
+}
+
+fn lane_without(first: Series, runs: [Run], second: Cell) -> Lane? {
+  run = runs[second.run]
+  if run.counts_differently(first, second.object) { return none }
+  Lane { run, firsts: no_events, seconds: second.events }
 }
 
 fn Lane.advance(edit self, index: Size) {
