@@ -210,3 +210,70 @@ test "a read isn't missing because its object was the first that its thread met"
          It passed on line 6.
     """)
 }
+
+test "a freed address that's used again without a new is refused" with scenarios {
+  logs: Files = [
+    ("f1.log", "{filler_and_user}; 3 write 0xb @ b.c:1; fail slow"),
+    ("p1.log", "{filler_and_user}; 2 free 0xa @ a.c:2; 3 write 0xa @ b.c:1; pass"),
+  ]
+
+  advice = "this object was freed and had no new, so its number may have been reused. Log a new for each object that gets this number"
+  expect_result(logs, refused(1, "p1.log:4: {advice}"))
+}
+
+test "a use after free is found if the object has a new" with scenarios {
+  logs: Files = [
+    (
+      "f1.log",
+      """
+        1 new 0xa buf @ main.c:0
+        {filler_and_user}
+        2 free 0xa @ a.c:2
+        3 write 0xa @ b.c:1
+        1 free 0xc @ main.c:3
+        fail crash
+        1 read 0xc @ main.c:4
+        """,
+    ),
+    (
+      "p1.log",
+      """
+        1 new 0xa buf @ main.c:0
+        {filler_and_user}
+        3 write 0xa @ b.c:1
+        2 free 0xa @ a.c:2
+        1 free 0xc @ main.c:3
+        1 new 0xc tmp @ main.c:5
+        1 read 0xc @ main.c:6
+        pass
+        """,
+    ),
+  ]
+
+  expect_report(logs, """
+    2 runs: 1 failing, 1 passing.
+    1 suspect ordering.
+
+    1. A with no earlier B: separation 100.0%
+       A: main/filler frees buf at a.c:2
+       B: main/user writes buf at b.c:1
+
+                  failing  passing
+       A, then B        1        0
+       B, then A        0        1
+
+       No counterexamples.
+
+       Failing run f1.log:
+            line  thread       event       place
+         A     4  main/filler  frees buf   a.c:2
+         B     5  main/user    writes buf  b.c:1
+         It failed on line 7: crash
+
+       Passing run p1.log:
+            line  thread       event       place
+         B     4  main/user    writes buf  b.c:1
+         A     5  main/filler  frees buf   a.c:2
+         It passed on line 9.
+    """)
+}
