@@ -94,6 +94,7 @@ fn work(edit rng: random.Rng, most: Size) -> List<(Text, Text)> {
 
 // Runs until every thread has finished or is stuck. Some steps are skipped, as if by a branch, and
 // so is a receive that finds no message, or the use of an object that isn't there yet.
+// Only an object that has a new is used after it's freed.
 fn schedule(edit rng: random.Rng, take scripts: List<Script>) -> List<Act> {
   var acts = List<Act>(), left = scripts
   loop {
@@ -114,12 +115,19 @@ fn schedule(edit rng: random.Rng, take scripts: List<Script>) -> List<Act> {
       }
     }
 
-    is_there = act.action == "new"
-      or not is_declared(act.target)
-      or acts.any(past => past.target == act.target)
+    is_there = if is_declared(act.target) {
+      act.action == "new" or acts.any(past => past.target == act.target)
+    } else {
+      not is_freed(act.target, acts)
+    }
+
     is_optional = act.action is "read" | "write" | "recv"
     if is_there and not (is_optional and rng.chance(0.1)) { acts.push(act) }
   }
+}
+
+fn is_freed(object: Str, done: [Act]) -> Bool {
+  done.any(past => past.action == "free" and past.target == object)
 }
 
 fn can_do(act: Act, done: [Act], left: [Script]) -> Bool {
@@ -170,6 +178,14 @@ fn Numbers.reuse(edit self, edit rng: random.Rng, name: Str, rest: [Act]) {
   }
 }
 
+// Lets an object with no new take over the word of another that's been freed.
+fn Numbers.recycle(edit self, edit rng: random.Rng, name: Str, done: [Act]) {
+  if @given.has(name) or is_declared(name) { return }
+  freed = @given.keys().filter(past => not is_declared(past) and is_freed(past, done))
+  previous = rng.choice(freed) else return
+  @given[name] = @given.swap_remove(previous) else panic("it's a key")
+}
+
 // Writes a trace as a log in which each thread and object goes by its true name.
 pub fn plain_log_of(trace: Trace) -> Text {
   written(
@@ -178,11 +194,14 @@ pub fn plain_log_of(trace: Trace) -> Text {
   )
 }
 
-pub fn log_of(trace: Trace, seed: u64) -> Text { renumbered_log_of(trace, seed, odd_words) }
+pub fn log_of(trace: Trace, seed: u64, recycles: Bool = false) -> Text {
+  renumbered_log_of(trace, seed, odd_words, recycles)
+}
 
 // The seed chooses among the words. A thread, an object and a message may share one, and each
-// channel has its own IDs. Objects and messages may also be called fail.
-pub fn renumbered_log_of(trace: Trace, seed: u64, words: [Text]) -> Text {
+// channel has its own IDs. Objects and messages may also be called fail. With `recycles`, a freed
+// address may be handed out again with no new.
+pub fn renumbered_log_of(trace: Trace, seed: u64, words: [Text], recycles: Bool = false) -> Text {
   other_words = words.filter(word => word != "fail") + ["fail"]
   var rng = random.new(seed), lines = List<Text>(), messages = Map<Text, Numbers>()
   var threads = shuffled(edit rng, words), objects = shuffled(edit rng, other_words)
@@ -193,6 +212,7 @@ pub fn renumbered_log_of(trace: Trace, seed: u64, words: [Text]) -> Text {
     target = if act.action is "spawn" | "join" {
       threads.of(act.target)
     } else {
+      if recycles { objects.recycle(edit rng, act.target, trace.acts[..index]) }
       objects.of(act.target)
     }
 

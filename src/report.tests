@@ -123,6 +123,36 @@ test "renumbering each run's threads, objects and messages changes nothing" (
   expect full_report(renumbered) == full_report(plain)
 }
 
+// Returns the number of logs that were refused, which are left out of the comparison.
+fn compare_recycled(seed: u64, numbering: u32) -> Int {
+  var plain = List<Text>(), recycled = List<Text>(), refused = 0
+  for index, trace in traces_for(seed) {
+    var known = Catalog()
+    log = log_of(trace, u64(numbering) + u64(index), recycles: true)
+    _ = rebuild(edit known, "a", log) catch _ {
+      refused += 1
+      continue
+    }
+
+    plain.push(plain_log_of(trace))
+    recycled.push(log)
+  }
+
+  expect full_report(recycled) == full_report(plain)
+  refused
+}
+
+test "handing out freed addresses again changes nothing, in the logs that are accepted" (
+  seed: u64,
+  numbering: u32,
+) {
+  _ = compare_recycled(seed, numbering)
+}
+
+test "many of the made-up programs hand out a freed address again" {
+  expect List.filled_by(100, seed => compare_recycled(u64(seed), 0)).count(size => size > 0) > 10
+}
+
 test "any word will do as a number, except that a thread called fail is refused" (
   seed: u64,
   numbering: u32,
