@@ -10,9 +10,6 @@
   strictly, and drop the pair. If the cause is which message came first, the sends are still ranked.
   But one run with a chance message hides a race that all the others show, and the report doesn't
   say so. It could list such pairs apart, or count that run as giving no evidence.
-- **Should `new` be required?** Without it, a finding can be false, with no warning:
-  - An address that's freed and handed out again is taken for the same object, since that's just
-    what a use after free looks like. So there, renumbering does change the findings.
 - **Can a use race with its `new`?** We take a lock that's used before its `new` for another object,
   since its address may have been reused. So that bug is missed, unless the setup is a `write`.
 - **Should a log mark where it begins and ends?** Events may follow `pass`, and a PLACE is any text,
@@ -35,7 +32,8 @@
 - SPEC.md gives no format for the logs, so README.md defines one.
 
 ## Rules that must always hold
-1. Renumbering my threads, objects or messages never changes the findings.
+1. Renumbering my threads, objects or messages never changes the findings of logs that are accepted,
+   even when freed addresses are reused. README.md gives the limit for an address that has had a `new`.
 2. Two events that thread creation, a join or a message forces into order, directly or through a
    chain, are never shown to me as a race.
 3. Nothing that happened after a run's first failure is offered as its cause.

@@ -28,8 +28,12 @@ test "a read that fails before the write can happen is found" {
 }
 
 test "a use after free is found" {
-  expect findings(["2 lock x; 3 free x; pass", "3 free x; 2 lock x; fail"])
+  expect findings(["1 new x; 2 lock x; 3 free x; pass", "1 new x; 3 free x; 2 lock x; fail"])
     == ["free p0 < lock p0: 1"]
+}
+
+test "a free that gets ahead of a use is found without a new, if the use never came" {
+  expect findings(["2 lock x; 3 free x; pass", "3 free x; fail"]) == ["free p0 < lock p0: 1"]
 }
 
 test "a deadlock is found from the locks that were never taken" {

@@ -13,10 +13,11 @@ table Impossible  | message: Str {
   unclear_comment | "no earlier line spawns this thread. If a comment here or above reads as an event, reword it"
   lock_is_held    | "another thread still holds this lock"
   lock_not_held   | "this thread doesn't hold the lock"
+  unclear_reuse   | "this object was freed and had no new, so its number may have been reused. Log a new for each object that gets this number"
 }
 
 // `holds` has the holder once for each time that it has taken the lock, since locks may nest.
-type Object { created_as: ObjectId?, holds: List<ThreadId> = [] }
+type Object { created_as: ObjectId?, holds: List<ThreadId> = [], is_freed: Bool = false }
 
 type Rebuilder {
   verdict: Verdict? = none,
@@ -195,6 +196,8 @@ fn Rebuilder.add_event(edit self, edit catalog: Catalog, line: Int, step: Step) 
     @threads.push(catalog.thread_id(Origin { creator: none, label: "main", nth: 1 }))
   }
 
+  // This comes before the other checks, since a reused number may be what makes them fail.
+  known = @object_used_by(step)
   event = @history.events.size
   source = @causes.add(step)
   if step.action is :spawn and step.target == "fail" { fail Impossible.called_fail }
@@ -217,8 +220,9 @@ fn Rebuilder.add_event(edit self, edit catalog: Catalog, line: Int, step: Step) 
       :created(id)
     }
     :free | :read | :write | :lock | :unlock | :send | :recv => {
-      used = @object_numbers.get(step.target) else @add_object(step.target, none)
+      used = known else @add_object(step.target, none)
       object = used
+      if step.action is :free { @objects[used].is_freed = true }
       @objects[used].follow_lock(thread, step.action)
       @identify(used, thread, step.action, place)
     }
@@ -228,6 +232,16 @@ fn Rebuilder.add_event(edit self, edit catalog: Catalog, line: Int, step: Step) 
   @history.events.push(Event { line, series })
   @history.tracks.get_or_insert(series, Track { object, events: [] }).events.push(event)
   @history.frontiers[thread] = event
+}
+
+// Returns the object that a step uses, if the log has had it before. With no new, a use after free
+// looks just like a use of another object that got the same address.
+fn Rebuilder.object_used_by(self, step: Step) -> Size? {
+  if step.action is :spawn | :join | :new { return none }
+  index = try @object_numbers.get(step.target)
+  object = @objects[index]
+  if object.is_freed and object.created_as is none { fail Impossible.unclear_reuse }
+  index
 }
 
 // A lock forces no order, since either thread might have taken it first.

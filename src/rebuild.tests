@@ -148,6 +148,36 @@ test "a message is received once, after it's sent" {
   expect refusal("1 send q; 1 recv q; 1 recv q") == "3: {not_sent}"
 }
 
+test "any use of a freed object that had no new is refused, with advice" {
+  action = each("read", "write", "free", "lock", "unlock", "send", "recv")
+  start = each("1 read x; 1 free x", "1 free x; pass", "1 spawn 2; 2 free x")
+  expect refusal("{start}; 1 {action} x; pass") == "3: {Impossible.unclear_reuse.message}"
+}
+
+test "a freed number may be a thread's or a message's, or come after the failure" {
+  expect refusal("1 free x; 1 spawn x; x send q x; 1 join x; 1 recv q x; fail; 1 read x")
+    == "accepted"
+}
+
+type Use = new | free | read | write
+
+test "a log is refused at the first use of a freed number that had no new" (
+  uses: List<(Use, Bool)>,
+) {
+  first_bad = List.filled_by(uses.size, at => at).find_where(at => {
+    (use, number) = uses[at]
+    use is not :new and uses[..at].has((:free, number)) and not uses[..at].has((:new, number))
+  })
+
+  lines = uses.map(((use, number)) => "1 {use.name} {number}; ").join("")
+  expect refusal("{lines}pass")
+    == if first_bad is some(at) {
+      "{at + 1}: {Impossible.unclear_reuse.message}"
+    } else {
+      "accepted"
+    }
+}
+
 const like_verdicts: List<Text> = [
   "pass", "pass1", "passed", "passenger", "fail1", "fail:", "failed", "failover",
 ]
