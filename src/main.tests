@@ -277,3 +277,153 @@ test "a use after free is found if the object has a new" with scenarios {
          It passed on line 9.
     """)
 }
+
+const loader_and_client = """
+  1 new c config @ main.c:1
+  1 new q slots @ main.c:2
+  1 spawn 2 loader @ main.c:3
+  1 spawn 3 client @ main.c:4
+  """
+
+test "a chance message in one run doesn't hide a race" with scenarios {
+  logs: Files = [
+    ("f1.log", "{loader_and_client}; 3 read c @ client.c:40; fail no config"),
+    (
+      "p1.log",
+      """
+        {loader_and_client}
+        2 write c @ loader.c:20
+        2 send q @ db.c:5
+        3 recv q @ db.c:3
+        3 read c @ client.c:40
+        pass
+        """,
+    ),
+    (
+      "p2.log",
+      """
+        {loader_and_client}
+        2 write c @ loader.c:20
+        2 send q @ db.c:5
+        3 read c @ client.c:40
+        pass
+        """,
+    ),
+  ]
+
+  expect_report(logs, """
+    3 runs: 1 failing, 2 passing.
+    1 suspect ordering.
+
+    1. A with no earlier B: separation 50.0%
+       A: main/client reads config at client.c:40
+       B: main/loader writes config at loader.c:20
+
+                    failing  passing
+       A, and no B        1        0
+       B, then A          0        1
+       no evidence        0        1
+
+       A and B are forced into order in 1 run.
+       No counterexamples.
+
+       Failing run f1.log:
+            line  thread       event               place
+               3  main         starts main/loader  main.c:3
+         A     5  main/client  reads config        client.c:40
+         It failed on line 6: no config
+         B had not happened by then.
+
+       Passing run p2.log:
+            line  thread       event           place
+         B     5  main/loader  writes config   loader.c:20
+               6  main/loader  sends to slots  db.c:5
+         A     7  main/client  reads config    client.c:40
+         It passed on line 8.
+    """)
+}
+
+test "a forced run may count against an ordering, but never for it" with scenarios {
+  logs: Files = [
+    (
+      "f1.log",
+      """
+        {loader_and_client}
+        3 read c @ client.c:40
+        3 send q @ db.c:5
+        2 recv q @ db.c:3
+        2 write c @ loader.c:20
+        fail no config
+        """,
+    ),
+    ("f2.log", "{loader_and_client}; 3 read c @ client.c:40; fail no config"),
+    (
+      "p1.log",
+      """
+        {loader_and_client}
+        3 read c @ client.c:40
+        3 send q @ db.c:5
+        2 recv q @ db.c:3
+        2 write c @ loader.c:20
+        pass
+        """,
+    ),
+    ("p2.log", "{loader_and_client}; 2 write c @ loader.c:20; 3 read c @ client.c:40; pass"),
+  ]
+
+  expect_report(logs, """
+    4 runs: 2 failing, 2 passing.
+    1 suspect ordering.
+
+    1. A with no earlier B: separation 25.0%
+       A: main/client reads config at client.c:40
+       B: main/loader writes config at loader.c:20
+
+                    failing  passing
+       A, then B          0        1
+       A, and no B        1        0
+       B, then A          0        1
+       no evidence        1        0
+
+       A and B are forced into order in 2 runs.
+       Counterexamples:
+         1 passed with this order: p1.log
+         1 failed without this order: f1.log
+
+       Failing run f2.log:
+            line  thread       event               place
+               3  main         starts main/loader  main.c:3
+         A     5  main/client  reads config        client.c:40
+         It failed on line 6: no config
+         B had not happened by then.
+
+       Passing run p2.log:
+            line  thread       event          place
+         B     5  main/loader  writes config  loader.c:20
+         A     6  main/client  reads config   client.c:40
+         It passed on line 7.
+    """)
+}
+
+test "a pair that's forced wherever both happen isn't shown" with scenarios {
+  logs: Files = [
+    ("f1.log", "{loader_and_client}; 3 read c @ client.c:40; fail no config"),
+    (
+      "p1.log",
+      """
+        {loader_and_client}
+        2 write c @ loader.c:20
+        2 send q @ db.c:5
+        3 recv q @ db.c:3
+        3 read c @ client.c:40
+        pass
+        """,
+    ),
+    ("p2.log", "{loader_and_client}; 2 write c @ loader.c:20; pass"),
+  ]
+
+  expect_report(logs, """
+    3 runs: 1 failing, 2 passing.
+    No order of two racing events goes with the failures.
+    """)
+}
