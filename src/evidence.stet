@@ -40,13 +40,11 @@ pub fn Evidence.separation(self) -> Int {
     - @failing.with_opposite() * @passing.with_ordering()
 }
 
-// Returns none unless the two operations are free to race in every run that has both.
+// Returns none unless some passing run shows that the two operations can race.
 pub fn weigh(catalog: Catalog, runs: [Run], ordering: Ordering) -> Evidence? {
-  claim (result is none) == runs.any(run => orders_pair(run, ordering))
+  claim (result is not none) == runs.any(run => shows_race(run, ordering))
   claim if result is some(evidence) {
-    evidence.ordering == ordering
-      and is_true_count(evidence.failing, catalog, runs, ordering, true)
-      and is_true_count(evidence.passing, catalog, runs, ordering, false)
+    evidence.ordering == ordering and evidence.is_true_of(catalog, runs)
   }
 
   // No run is dropped or counted twice.
@@ -65,9 +63,42 @@ pub fn weigh(catalog: Catalog, runs: [Run], ordering: Ordering) -> Evidence? {
 
 // What `weigh` promises, for its callers to pass on.
 pub spec fn Evidence.is_true_of(self, catalog: Catalog, runs: [Run]) -> Bool {
-  not runs.any(run => orders_pair(run, @ordering))
+  runs.any(run => shows_race(run, @ordering))
     and is_true_count(@failing, catalog, runs, @ordering, true)
     and is_true_count(@passing, catalog, runs, @ordering, false)
+    and every run in runs { is_fair(observe(catalog, run, @ordering), run, @ordering) }
+}
+
+// A passing run has second and then first, on one object, and nothing forces that.
+spec fn shows_race(run: Run, ordering: Ordering) -> Bool {
+  not run.has_failed() and turns_of(run, ordering) == :reversed and not orders_pair(run, ordering)
+}
+
+// How the two events come in the log, if the run has both on one object.
+spec fn turns_of(run: Run, ordering: Ordering) -> Observation? {
+  if run.touch_different_objects(ordering.first.series, ordering.second.series) { return none }
+  a = try run.event_of(ordering.first)
+  b = try run.event_of(ordering.second)
+  if a < b { :in_order } else { :reversed }
+}
+
+// Whether this raises the ordering's separation, coming from this run.
+spec fn is_in_favor(seen: Observation, run: Run) -> Bool {
+  if run.has_failed() {
+    seen is :in_order | :first_alone
+  } else {
+    seen is :reversed | :second_alone
+  }
+}
+
+// A forced order never counts in an ordering's favor. Otherwise a run with both events on one
+// object counts as its log has them, and no other run is said to have both.
+spec fn is_fair(seen: Observation, run: Run, ordering: Ordering) -> Bool {
+  is_forced = orders_pair(run, ordering)
+  not (is_forced and is_in_favor(seen, run)) and match turns_of(run, ordering) {
+    some(turns) => seen == if is_forced and is_in_favor(turns, run) { :silent } else { turns }
+    none => seen is not :in_order | :reversed
+  }
 }
 
 fn tally(catalog: Catalog, runs: [Run], ordering: Ordering, has_failed: Bool) -> Tally {
@@ -114,7 +145,7 @@ spec fn Tally.of(self, seen: Observation) -> Int {
 }
 
 // Whether the run has both events, and forces one of them to come before the other.
-spec fn orders_pair(run: Run, ordering: Ordering) -> Bool {
+pub spec fn orders_pair(run: Run, ordering: Ordering) -> Bool {
   order = run.history.order
   run.event_of(ordering.first) is some(a)
     and run.event_of(ordering.second) is some(b)
@@ -131,6 +162,8 @@ fn is_forced(run: Run, ordering: Ordering) -> Bool {
 }
 
 pub fn observe(catalog: Catalog, run: Run, ordering: Ordering) -> Observation {
+  claim is_fair(result, run, ordering)
+
   if run.touch_different_objects(ordering.first.series, ordering.second.series) { return :silent }
   match (run.event_of(ordering.first), run.event_of(ordering.second)) {
     (some(first), some(second)) => if first < second { :in_order } else { :reversed }

@@ -96,6 +96,11 @@ fn Replay.counts_differently(self, kind: Kind, object: Str) -> Bool {
   }
 }
 
+// Whether the run has both acts, and one had to wait for the other.
+pub fn Replay.forces(self, one: Key, other: Key) -> Bool {
+  @keys.find(one) is some(a) and @keys.find(other) is some(b) and @pasts[max(a, b)].has(min(a, b))
+}
+
 // The row of a finding's table that this run belongs in.
 pub fn Replay.row(self, first: Key, second: Key) -> Text {
   if @object_of(first.kind) is some(x) and @object_of(second.kind) is some(y) and x != y {
@@ -103,6 +108,8 @@ pub fn Replay.row(self, first: Key, second: Key) -> Text {
   }
 
   match (@keys.find(first), @keys.find(second)) {
+    (some(a), some(b)) if @trace.has_failed and @pasts[b].has(a) => "no evidence"
+    (some(a), some(b)) if not @trace.has_failed and @pasts[a].has(b) => "no evidence"
     (some(a), some(b)) => if a < b { "A, then B" } else { "B, then A" }
     (some(a), none) if @counts_differently(second.kind, @trace.acts[a].target) => "no evidence"
     (none, some(b)) if @counts_differently(first.kind, @trace.acts[b].target) => "no evidence"
@@ -115,12 +122,9 @@ pub fn Replay.row(self, first: Key, second: Key) -> Text {
   }
 }
 
-// Returns none if some run forces the pair.
-pub fn votes_on(replays: [Replay], first: Key, second: Key) -> Votes? {
+pub fn votes_on(replays: [Replay], first: Key, second: Key) -> Votes {
   var votes: Votes = (0, 0, 0, 0)
   for run in replays {
-    (a, b) = (run.keys.find(first), run.keys.find(second))
-    if a is some(x) and b is some(y) and run.pasts[max(x, y)].has(min(x, y)) { return none }
     row = run.row(first, second)
     if row.starts_with("A") {
       if run.trace.has_failed { votes.0 += 1 } else { votes.2 += 1 }
@@ -141,9 +145,9 @@ fn suspects(traces: [Trace]) -> Map<(Key, Key), Votes> {
     for later, first in run.keys {
       for earlier, second in run.keys[..later] {
         if can_race(run.trace.acts[earlier], run.trace.acts[later])
-            and votes_on(replays, first, second) is some(votes)
-            and score(votes) > 0 {
-          found[(first, second)] = votes
+            and not run.pasts[later].has(earlier) {
+          votes = votes_on(replays, first, second)
+          if score(votes) > 0 { found[(first, second)] = votes }
         }
       }
     }

@@ -32,7 +32,8 @@ type Users = Map<Size, List<SeriesId>>
 
 // Returns the best ordering for each pair of sites, best first.
 pub fn rank(catalog: Catalog, runs: [Run]) -> List<Evidence> {
-  // No run forces a finding's two events into order, and its counts are of these very runs.
+  // Some passing run shows each finding's race, no forced order counts in its favor, and its counts
+  // are of these very runs.
   claim every found in result { found.is_true_of(catalog, runs) }
 
   users = runs.map(run => if run.has_failed() { Users() } else { users_of(run) })

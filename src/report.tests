@@ -104,7 +104,7 @@ test "the model's reports have every kind of line" {
   for part in [
     "A, then B", "A, and no B", "B, then A", "B, and no A", "no evidence", "No counterexamples",
     "passed with", "failed without", " more", "2nd object", "2nd time", "sent by",
-    "holding box and", "B had not happened", "No order",
+    "holding box and", "B had not happened", "No order", "order in 1 run.", "order in 2 runs.",
   ] {
     expect reports.contains(part)
   }

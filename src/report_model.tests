@@ -17,12 +17,19 @@ pub fn expected_report(traces: [Trace], top: Int, most_names: Int) -> Text {
   })
 
   for index, (a, b) in ranked.first_items(top) {
-    tenths = score(votes_on(runs, a, b) else panic("it's ranked")) * 1000 / (failing * passing)
+    tenths = score(votes_on(runs, a, b)) * 1000 / (failing * passing)
     lines.push("{index + 1}. A with no earlier B: separation {tenths / 10}.{tenths % 10}%")
     lines += ["A: {operation(a)}", "B: {operation(b)}", "failing passing"]
     for row in ["A, then B", "A, and no B", "B, then A", "B, and no A", "no evidence"] {
       (failed, passed) = (runs_in(runs, a, b, true, [row]), runs_in(runs, a, b, false, [row]))
       if failed.size + passed.size > 0 { lines.push("{row} {failed.size} {passed.size}") }
+    }
+
+    forced = runs.count(run => run.forces(a, b))
+    if forced > 0 {
+      lines.push(
+        "A and B are forced into order in {forced} run{if forced > 1 { "s" } else { "" }}."
+      )
     }
 
     lines += counterexamples(runs, a, b, most_names)
@@ -82,9 +89,10 @@ fn verb(action: Str) -> Text {
   }
 }
 
-// Shows the first of the candidates in which A and B are closest.
+// Of the candidates that don't force A and B, shows the first in which they're closest.
 fn timeline(runs: [Replay], candidates: [Int], a: Key, b: Key) -> List<Text> {
-  number = candidates.sorted_by(candidate => gap(runs[candidate], a, b))[0]
+  unforced = candidates.filter(candidate => not runs[candidate].forces(a, b))
+  number = unforced.sorted_by(candidate => gap(runs[candidate], a, b))[0]
   (run, acts) = (runs[number], runs[number].trace.acts)
   at_a = run.keys.find(a) else panic("both kinds of run have A")
   at_b = run.keys.find(b)

@@ -1,7 +1,7 @@
 // The few events around an ordering's two operations, in one run.
 import unicode
 import ./catalog { Catalog, SeriesId, ThreadId, intern }
-import ./evidence { Ordering, observe }
+import ./evidence { Ordering, observe, orders_pair }
 import ./runs { Run }
 
 // Returns a timeline from a failing run that has the ordering, and one from a passing run that
@@ -29,6 +29,8 @@ fn distance(run: Run, ordering: Ordering) -> Int {
 }
 
 fn timeline(catalog: Catalog, run: Run, ordering: Ordering) -> List<Text> {
+  proved require not orders_pair(run, ordering)
+
   first = run.event_of(ordering.first) else panic("the run was chosen for having it")
   second = run.event_of(ordering.second)
   second_thread = catalog.series(ordering.second.series).thread
