@@ -6,10 +6,6 @@
   run as "the read, with no earlier write", since that was already true when the run failed. The
   write is known only from the passing runs. If the owner wants both events to precede the failure,
   this commonest kind of order bug can't be found.
-- **What if two events are forced into order in some runs, and free in others?** We take "never"
-  strictly, and drop the pair. If the cause is which message came first, the sends are still ranked.
-  But one run with a chance message hides a race that all the others show, and the report doesn't
-  say so. It could list such pairs apart, or count that run as giving no evidence.
 - **Can a use race with its `new`?** We take a lock that's used before its `new` for another object,
   since its address may have been reused. So that bug is missed, unless the setup is a `write`.
 - **Should a log mark where it begins and ends?** Events may follow `pass`, and a PLACE is any text,
@@ -34,8 +30,8 @@
 ## Rules that must always hold
 1. Renumbering my threads, objects or messages never changes the findings of logs that are accepted,
    even when freed addresses are reused. README.md gives the limit for an address that has had a `new`.
-2. Two events that thread creation, a join or a message forces into order, directly or through a
-   chain, are never shown to me as a race.
+2. Events that a run forces into order, by thread creation, a join or a message, directly or through
+   a chain, are never offered to me as evidence of a race.
 3. Nothing that happened after a run's first failure is offered as its cause.
 4. The counts are true: each run is counted once, and every counterexample is owned up to.
 5. Each two places in my code are ranked by their best ordering, and no better one is missed.
@@ -61,4 +57,6 @@
   either side, and the verdict. If B hadn't happened, it shows how far B's thread or its creator got.
 - A report never shows a log's own numbers, except inside a failure's message. Line numbers lead
   back to them. Undeclared objects are numbered afresh in each timeline, the contested one first.
+- A run that forces A and B is in the number of forced runs even if they touch different objects
+  there, where it gives no evidence either way.
 - Separation is rounded down, so 100.0% means that there's no exception.

@@ -30,6 +30,7 @@ pub type Evidence {
   pub readonly ordering: Ordering,
   pub readonly failing: Tally,
   pub readonly passing: Tally,
+  pub readonly forced: Size,  // the runs that have both events and force them, either way
 }
 
 // Of all the ways to pair a failing run with a passing one, this is how many the ordering tells
@@ -53,11 +54,13 @@ pub fn weigh(catalog: Catalog, runs: [Run], ordering: Ordering) -> Evidence? {
       and evidence.passing.total() == runs.count(run => not run.has_failed())
   }
 
-  if runs.any(run => is_forced(run, ordering)) { return none }
+  passing = tally(catalog, runs, ordering, false)
+  if passing.reversed == 0 { return none }
   Evidence {
     ordering,
     failing: tally(catalog, runs, ordering, true),
-    passing: tally(catalog, runs, ordering, false),
+    passing,
+    forced: runs.count(run => is_forced(run, ordering)),
   }
 }
 
@@ -66,7 +69,10 @@ pub spec fn Evidence.is_true_of(self, catalog: Catalog, runs: [Run]) -> Bool {
   runs.any(run => shows_race(run, @ordering))
     and is_true_count(@failing, catalog, runs, @ordering, true)
     and is_true_count(@passing, catalog, runs, @ordering, false)
-    and every run in runs { is_fair(observe(catalog, run, @ordering), run, @ordering) }
+    and @forced == runs.count(run => orders_pair(run, @ordering))
+    and every run in runs {
+      if observe(catalog, run, @ordering) returns seen { is_fair(seen, run, @ordering) }
+    }
 }
 
 // A passing run has second and then first, on one object, and nothing forces that.
@@ -158,7 +164,11 @@ fn is_forced(run: Run, ordering: Ordering) -> Bool {
 
   first = run.event_of(ordering.first) else return false
   second = run.event_of(ordering.second) else return false
-  run.history.order.forces(first, second) or run.history.order.forces(second, first)
+  forces_either_way(run, first, second)
+}
+
+fn forces_either_way(run: Run, a: Size, b: Size) -> Bool {
+  run.history.order.forces(a, b) or run.history.order.forces(b, a)
 }
 
 pub fn observe(catalog: Catalog, run: Run, ordering: Ordering) -> Observation {
@@ -166,7 +176,14 @@ pub fn observe(catalog: Catalog, run: Run, ordering: Ordering) -> Observation {
 
   if run.touch_different_objects(ordering.first.series, ordering.second.series) { return :silent }
   match (run.event_of(ordering.first), run.event_of(ordering.second)) {
-    (some(first), some(second)) => if first < second { :in_order } else { :reversed }
+    (some(first), some(second)) => {
+      // A forced order may count against the ordering, but never for it.
+      if (first < second) == run.has_failed() and forces_either_way(run, first, second) {
+        return :silent
+      }
+
+      if first < second { :in_order } else { :reversed }
+    }
     (some(first), none) => {
       missing = catalog.series(ordering.second.series)
       if run.counts_differently(missing, run.object_of(ordering.first.series)) { return :silent }

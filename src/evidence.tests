@@ -69,9 +69,27 @@ test "runs are counted by their verdicts" {
   expect evidence.separation() == 4
 }
 
-test "a pair that's forced in any run has no evidence" {
-  forced =
-    each("2 read x; 2 send q; 3 recv q; 3 write x", "3 write x; 3 send q; 2 recv q; 2 read x")
-  expect weighed([good, "{start}; 2 read x; fail", "{start}; {forced}; {each("pass", "fail")}"])
-    is none
+const read_is_forced_first = "{start}; 2 read x; 2 send q; 3 recv q; 3 write x"
+const write_is_forced_first = "{start}; 3 write x; 3 send q; 2 recv q; 2 read x"
+
+test "a forced order counts against an ordering, and never for it" {
+  expect observed("{read_is_forced_first}; fail") == :silent
+  expect observed("{write_is_forced_first}; pass") == :silent
+  expect observed("{read_is_forced_first}; pass") == :in_order
+  expect observed("{write_is_forced_first}; fail") == :reversed
+}
+
+test "a run that forces the pair is counted, whichever way and on whichever objects" {
+  forced = each(
+    read_is_forced_first,
+    write_is_forced_first,
+    write_is_forced_first.replace("write x", "write y"),
+  )
+
+  expect weighed([good, "{start}; 2 read x; fail", "{forced}; {each("pass", "fail")}"])?.forced == 1
+}
+
+test "a pair that no passing run reverses unforced has no evidence" {
+  reversed = "{start}; 3 write x; 2 read x; fail"
+  expect weighed([reversed, "{write_is_forced_first}; pass", "{start}; 3 write x; pass"]) is none
 }

@@ -53,7 +53,7 @@ pub fn rank(catalog: Catalog, runs: [Run]) -> List<Evidence> {
   }
 
   best.values().sorted_by(candidate => candidate.standing(catalog)).map(candidate => {
-    weigh(catalog, runs, candidate.ordering) else panic("the sweep proposes no forced pair")
+    weigh(catalog, runs, candidate.ordering) else panic("the sweep only proposes pairs that race")
   })
 }
 

@@ -40,6 +40,10 @@ fn details(catalog: Catalog, runs: [Run], found: Evidence, limits: Limits) -> Li
 
   lines += counts(found)
   lines.push("")
+  if found.forced > 0 {
+    lines.push("A and B are forced into order in {found.forced.with_noun("run")}.")
+  }
+
   lines += counterexamples(catalog, runs, found, limits.counterexamples)
   lines + timelines(catalog, runs, found.ordering)
 }

@@ -60,6 +60,12 @@ test "separation is rounded down, at both ends" {
     .contains("separation under 0.1%")
 }
 
+test "the runs that force the pair are counted" {
+  forced = "2 write x @ set; 2 send q; 3 recv q; 3 read x @ get; pass"
+  expect report_on(List.filled(1200, forced) + ["{good}; pass", "{bad}; fail"])
+    .contains("\n\n   A and B are forced into order in 1,200 runs.\n   No counterexamples.\n")
+}
+
 test "a repeated operation says which time it is" {
   start = "2 write y @ set; 2 write x @ set"
   expect report_on(["{start}; {good}; pass", "{start}; {bad}; fail"])

@@ -32,7 +32,6 @@ type Lane {
   run: read Run,
   firsts: [Size],
   seconds: [Size],
-  is_silent: Bool = false,        // the two touch different objects, so it can only force them
   second_frontier: Size? = none,  // only needed if the run failed, and has firsts
   // These count seconds, and only go up from one first to the next.
   awaited: Size = 0,              // those that are forced to come before the current first
@@ -40,19 +39,20 @@ type Lane {
   unblocked: Size = 0,            // those that aren't forced to come after it
 }
 
-// Counts of runs, in the same terms as a Tally, and of those that force the pair.
+// Counts of runs, in the same terms as a Tally, and of the passing ones that have the second and
+// then the first, unforced.
 data Counts {
   failing_with: Int = 0,
   failing_opposite: Int = 0,
   passing_with: Int = 0,
   passing_opposite: Int = 0,
-  forcing: Int = 0,
+  racing: Int = 0,
 }
 
 // A separation that's worth reporting.
 pub type Score = Int where it >= 1
 
-// Proposes the orderings that no run forces, that some passing run reverses, and whose separation
+// Proposes the orderings that some passing run reverses without forcing them, and whose separation
 // is at least `floor`. Each call of `propose` returns the floor from then on. Where one first
 // scores the same against several seconds in a row, only the earliest is proposed, since a tie goes
 // to the fewest repeats.
@@ -71,7 +71,7 @@ pub fn sweep(
     var low = Int.max_value(), high = 0
     for edit lane in lanes {
       lane.advance(index)
-      if lane.is_silent or index >= lane.firsts.size { continue }
+      if index >= lane.firsts.size { continue }
       if lane.run.has_failed() {
         low = min(low, lane.overtaken)
       } else {
@@ -84,14 +84,15 @@ pub fn sweep(
     for lane in lanes { lane.vote(index, edit changes) }
 
     // Finding what's forced costs more than all the rest, and few firsts score well enough to ask.
+    // It can only lower a score.
     var best = 0
     changes.for_each((_, counts) => { best = max(best, counts.separation()) })
     if best < least { continue }
-    for edit lane in lanes { lane.veto(index, edit changes) }
+    for edit lane in lanes { lane.discount_forced(index, edit changes) }
 
     var previous = 0
     changes.for_each((second_index, counts) => {
-      separation = if counts.forcing > 0 { 0 } else { counts.separation() }
+      separation = if counts.racing > 0 { counts.separation() } else { 0 }
       if separation >= least and separation != previous {
         ordering = Ordering {
           first: Operation { series: first.series, index },
@@ -106,8 +107,8 @@ pub fn sweep(
   }
 }
 
-// Returns a lane for each run that has either series, unless it only lacks the other because it
-// counted their object differently.
+// Returns a lane for each run that has either series, unless the two touch different objects there,
+// or it only lacks the other because it counted their object differently.
 fn lanes_of(catalog: Catalog, runs: [Run], first: Column, second: Column) -> List<Lane> {
   (first_series, second_series) = (catalog.series(first.series), catalog.series(second.series))
   var lanes = List<Lane>(), others = second.cells[..]
@@ -118,10 +119,11 @@ fn lanes_of(catalog: Catalog, runs: [Run], first: Column, second: Column) -> Lis
     }
 
     run = runs[cell.run]
-    var seconds = no_events, is_silent = false
+    var seconds = no_events
     if others.first() is some(other) and other.run == cell.run {
       others = others[1..]
-      (seconds, is_silent) = (other.events, other.object != cell.object)
+      if other.object != cell.object { continue }
+      seconds = other.events
     } else if run.counts_differently(second_series, cell.object) {
       continue
     }
@@ -132,7 +134,7 @@ fn lanes_of(catalog: Catalog, runs: [Run], first: Column, second: Column) -> Lis
       none
     }
 
-    lanes.push(Lane { run, firsts: cell.events, seconds, is_silent, second_frontier })
+    lanes.push(Lane { run, firsts: cell.events, seconds, second_frontier })
   }
 
   for other in others {
@@ -159,7 +161,6 @@ fn Lane.advance(edit self, index: Size) {
 
 // Counts this run for or against each second.
 fn Lane.vote(self, index: Size, edit changes: Changes) {
-  if @is_silent { return }
   with_first = if index < @firsts.size { 1 } else { 0 }
   if @run.has_failed() {
     changes.add(0, Counts { failing_opposite: 1 })
@@ -173,19 +174,24 @@ fn Lane.vote(self, index: Size, edit changes: Changes) {
   }
 }
 
-// Rules out the seconds that this run forces to come before the first, or after it.
-fn Lane.veto(edit self, index: Size, edit changes: Changes) {
+// Takes back this run's vote for each ordering that it forces, and notes those that it shows
+// racing.
+fn Lane.discount_forced(edit self, index: Size, edit changes: Changes) {
   first = @firsts.get(index) else return
   order = @run.history.order
-  while @awaited < @overtaken and order.forces(@seconds[@awaited], first) { @awaited += 1 }
-  @unblocked = max(@unblocked, @overtaken)
-  while @unblocked < @seconds.size and not order.forces(first, @seconds[@unblocked]) {
-    @unblocked += 1
-  }
+  if @run.has_failed() {
+    @unblocked = max(@unblocked, @overtaken)
+    while @unblocked < @seconds.size and not order.forces(first, @seconds[@unblocked]) {
+      @unblocked += 1
+    }
 
-  for (from, to) in [(0, @awaited), (@unblocked, @seconds.size)] {
-    changes.add(from, Counts { forcing: 1 })
-    changes.add(to, Counts { forcing: -1 })
+    changes.add(@unblocked, Counts { failing_with: -1 })
+    changes.add(@seconds.size, Counts { failing_with: 1 })
+  } else {
+    while @awaited < @overtaken and order.forces(@seconds[@awaited], first) { @awaited += 1 }
+    changes.add(0, Counts { passing_opposite: -1 })
+    changes.add(@awaited, Counts { passing_opposite: 1, racing: 1 })
+    changes.add(@overtaken, Counts { racing: -1 })
   }
 }
 
@@ -198,7 +204,7 @@ fn Counts.add(edit self, change: Counts) {
   @failing_opposite += change.failing_opposite
   @passing_with += change.passing_with
   @passing_opposite += change.passing_opposite
-  @forcing += change.forcing
+  @racing += change.racing
 }
 
 // The counts for the seconds in `low..high`, kept as how each differs from the one before. The

@@ -5,7 +5,7 @@ import ./evidence { Ordering, observe, orders_pair }
 import ./runs { Run }
 
 // Returns a timeline from a failing run that has the ordering, and one from a passing run that
-// reverses it. Every ranked ordering has both.
+// reverses it. Every ranked ordering has both. Where those are forced, a run gives no evidence.
 pub fn timelines(catalog: Catalog, runs: [Run], ordering: Ordering) -> List<Text> {
   var failing = List<Int>(), passing = List<Int>()
   for index, run in runs {
