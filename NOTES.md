@@ -1,31 +1,10 @@
 # Notes
 
 ## Open questions
-- **Can an event that hadn't happened yet be half of an ordering?** A reader that runs too early
-  often fails at once, so the write that it needed comes after the failure, or never. We count that
-  run as "the read, with no earlier write", since that was already true when the run failed. The
-  write is known only from the passing runs. If the owner wants both events to precede the failure,
-  this commonest kind of order bug can't be found.
-- **Can a use race with its `new`?** We take a lock that's used before its `new` for another object,
-  since its address may have been reused. So that bug is missed, unless the setup is a `write`.
-- **Should a log mark where it begins and ends?** Events may follow `pass`, and a PLACE is any text,
-  so some damage can't be seen, against rule 6:
-  - Two runs that were appended to one file are read as one, if their first threads share a number.
-  - A lost line end makes `2 read x @ a.c:3fail` an event, and the failure is lost.
-  - A log that's cut after `pass` loses any later `fail`.
-  - A first line that's cut down to the word `pass` or `fail` is a run with no events.
-- **Should a misused lock be a finding?** An unlock by the wrong thread may be the very bug, and Go
-  allows it. We refuse the log, which stops the whole report.
-- **Does an unbuffered send wait for its receiver?** A log doesn't say which channels are unbuffered,
-  so what the receiver did before may be shown racing with what the sender does after. Logging a
-  reply message avoids that.
-- **May a thread be called `fail`?** `fail lock timeout @ a.c:3` is both a failure and an event of
-  that thread, and a wrong guess would flip a verdict. So we refuse the log, and also one that begins
-  with such a line. To allow it, the format would need a verdict that no event can look like.
-- **Is `#2 read x @ p` a comment?** Not if the log has a thread whose number begins with `#`, or has
-  had no event yet. So a heading such as `# new run @ noon` gets its log refused. And if the spawn of
-  a log's only such thread is lost, its lines do pass for comments.
-- SPEC.md gives no format for the logs, so README.md defines one.
+- **Is an order forced if A never happened?** Say that a passing run has B, and A's thread then waits
+  for B, but never does A. We count it as "B, and no A", which favors the ordering, since only two
+  events that both happened are taken to be forced. It can't get a pair ranked by itself, but it can
+  raise a score. The mirror case, a failing run where B's thread had to wait for A, gives no evidence.
 
 ## Rules that must always hold
 1. Renumbering my threads, objects or messages never changes the findings of logs that are accepted,
@@ -35,7 +14,8 @@
 3. Nothing that happened after a run's first failure is offered as its cause.
 4. The counts are true: each run is counted once, and every counterexample is owned up to.
 5. Each two places in my code are ranked by their best ordering, and no better one is missed.
-6. A damaged or unfinished log is never given a verdict that its run didn't have.
+6. A damaged or unfinished log is never given a verdict that its run didn't have, apart from the
+   damage that README.md says a log can't show.
 7. No run is counted as lacking an event just because it met its objects in another order.
 
 ## Other rules
@@ -46,7 +26,11 @@
 - If a thread's number begins with `pass` or `fail`, that word needs a line end when it's the whole
   last line, or it may be a cut event. A log that's just one of those words is a run with no events.
 - Locks are exclusive, and may nest. Semaphores and condition variables can be logged as messages.
-- A message orders its send before its receive, and nothing else, even on an unbuffered channel.
+- A message orders its send before its receive, and nothing else.
+- A log that begins with a line such as `fail lock timeout @ a.c:3` is refused, since that's both a
+  failure and an event of a thread called `fail`.
+- A heading such as `# new run @ noon` reads as an event, and gets its log refused. If the spawn of a
+  log's only thread whose number begins with `#` is lost, that thread's lines pass for comments.
 - A `spawn` or a `new` may reuse a number, which then stands for the new thread or object.
 - A file that's named twice counts once. A folder's subfolders aren't searched, and a link that
   leads out of the folder is refused.

@@ -76,6 +76,21 @@ test "a pair that messages or thread creation force isn't a race, however well i
   expect findings(["2 spawn 4; 4 write x; 2 read x; pass", "2 read x; fail"]).is_empty()
 }
 
+test "a lock that's taken before its setup is found, if it's logged as README.md says" {
+  (setup, use) = ("2 write m @ init", "3 read m @ use; 3 lock m @ use")
+  expect findings(["1 new m; {setup}; {use}; pass", "1 new m; {use}; fail"])
+    == ["read use0 < write init0: 1"]
+}
+
+test "an unbuffered channel forces order on its sender, if it's logged as README.md says" {
+  early = "2 read x @ get; fail"
+  expect findings(["3 write x @ set; 2 send q; 3 recv q; 2 read x @ get; pass", early]).size == 1
+  expect findings([
+    "3 write x @ set; 3 send reply; 2 send q; 2 recv reply; 3 recv q; 2 read x @ get; pass",
+    early,
+  ]).is_empty()
+}
+
 test "an order that only differs after the failure isn't a cause" {
   expect findings(["2 write x; 3 read x; pass", "fail; 3 read x; 2 write x"]).is_empty()
 }
