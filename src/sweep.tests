@@ -47,8 +47,7 @@ test "proposes just the changes of score that asking each run would find" (
 
       var score: Int? = none
       if evidence.weigh(study.catalog, study.runs, ordering) is some(found)
-          and found.separation() > 0
-          and found.passing.reversed > 0 {
+          and found.separation() > 0 {
         score = found.separation()
       }
 
