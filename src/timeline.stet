@@ -9,6 +9,9 @@ import ./runs { Run }
 pub fn timelines(catalog: Catalog, runs: [Run], ordering: Ordering) -> List<Text> {
   var failing = List<Int>(), passing = List<Int>()
   for index, run in runs {
+    invariant every at in failing { 0 <= at < runs.size and not orders_pair(runs[at], ordering) }
+    invariant every at in passing { 0 <= at < runs.size and not orders_pair(runs[at], ordering) }
+
     seen = observe(catalog, run, ordering)
     if run.has_failed() and seen is :in_order | :first_alone { failing.push(index) }
     if not run.has_failed() and seen is :reversed { passing.push(index) }
