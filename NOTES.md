@@ -1,10 +1,7 @@
 # Notes
 
 ## Open questions
-- **Is an order forced if A never happened?** Say that a passing run has B, and A's thread then waits
-  for B, but never does A. We count it as "B, and no A", which favors the ordering, since only two
-  events that both happened are taken to be forced. It can't get a pair ranked by itself, but it can
-  raise a score. The mirror case, a failing run where B's thread had to wait for A, gives no evidence.
+None.
 
 ## Rules that must always hold
 1. Renumbering my threads, objects or messages never changes the findings of logs that are accepted,
@@ -17,6 +14,9 @@
 6. A damaged or unfinished log is never given a verdict that its run didn't have, apart from the
    damage that README.md says a log can't show.
 7. No run is counted as lacking an event just because it met its objects in another order.
+8. An interruption is counted the same whichever threads play its parts, on whichever turn of a loop.
+9. A forced triple never counts in an interruption's favor, and is never a timeline's A, B and C.
+10. Every interruption that qualifies is ranked, with true counts.
 
 ## Other rules
 - One bad log stops the report, and every bad log is named, with its first bad line.
@@ -43,4 +43,12 @@
   back to them. Undeclared objects are numbered afresh in each timeline, the contested one first.
 - A run that forces A and B is in the number of forced runs even if they touch different objects
   there, where it gives no evidence either way.
+- Only events that both happened are forced. So a passing run with B and no A favors the ordering,
+  even if A's thread had waited for B.
+- With `--between`, orderings come first in a tie, and interruptions go in byte order of their A
+  line, then B's, then C's. A tie is an exact one, and not just the same rounded percentage.
+- An interruption's timeline has the unforced triple that spans the fewest of its run's events, then
+  the first run by name, the earliest A and the earliest B. It shows their threads' events on either
+  side. If C hadn't happened, it shows just that for A and B, however far A's thread got.
+- An interruption on objects whose `new` has no NAME shows their place in parentheses: `(main.c:2)`.
 - Separation is rounded down, so 100.0% means that there's no exception.
