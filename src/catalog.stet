@@ -19,6 +19,11 @@ pub type Target = thread(ThreadId) | created(ObjectId) | undeclared(nth: Int)
 // if they have the same position in the same series.
 pub data Series { thread: ThreadId, action: Action, place: PlaceId, target: Target }
 
+// An action at a place in the code, whichever thread does it, and on whichever turn of a loop.
+pub data Site { action: Action, place: PlaceId }
+
+pub fn Series.site(self) -> Site { Site { action: @action, place: @place } }
+
 // One of a series' events, counting from 0.
 pub data Operation { series: SeriesId, index: Size }
 
@@ -78,6 +83,13 @@ pub fn Catalog.object_name(self, id: ObjectId) -> Text {
   }
 
   origin.name()
+}
+
+// What an object has in common with the others of its kind. All that have no `new` are one kind.
+pub fn Catalog.object_label(self, target: Target) -> Str {
+  from self
+
+  if target is :created(id) { @objects.key_at(Int(id)).label } else { "an object" }
 }
 
 fn Origin.name(self) -> Text {

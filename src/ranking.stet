@@ -1,5 +1,5 @@
 // Finds the orderings that best separate the failing runs from the passing ones.
-import ./catalog { Catalog, PlaceId, SeriesId }
+import ./catalog { Catalog, SeriesId, Site }
 import ./entries { Action }
 import ./evidence { Evidence, Ordering, weigh }
 import ./runs { Run }
@@ -23,14 +23,11 @@ claim every a: Action {
   every b: Action { conflicts(a, b) == conflicts(b, a) }
 }
 
-// One bug shows up again in each turn of a loop, and in each thread that runs the same code. So the
-// orderings between the same two sites make one finding.
-data Site { action: Action, place: PlaceId }
-
 // The series that touch each object of one run.
 type Users = Map<Size, List<SeriesId>>
 
-// Returns the best ordering for each pair of sites, best first.
+// Returns the best ordering for each pair of sites, best first. One bug shows up again in each turn
+// of a loop, and in each thread that runs the same code, so those make one finding.
 pub fn rank(catalog: Catalog, runs: [Run]) -> List<Evidence> {
   // Some passing run shows each finding's race, no forced order counts in its favor, and its counts
   // are of these very runs.
@@ -41,7 +38,7 @@ pub fn rank(catalog: Catalog, runs: [Run]) -> List<Evidence> {
   columns = columns_of(catalog, runs)
   for column in columns {
     for rival in rivals_of(catalog, users, column) {
-      sites = (site_of(catalog, column.series), site_of(catalog, rival))
+      sites = (catalog.series(column.series).site(), catalog.series(rival).site())
       floor = best.get(sites)?.separation else 1
       sweep(catalog, runs, column, columns[Int(rival)], floor, (ordering, separation) => {
         candidate = Candidate { ordering, separation }
@@ -80,11 +77,6 @@ fn Candidate.standing(self, catalog: Catalog) -> Standing {
     is_lock: catalog.series(first.series).action is :lock,
     appearance: (Int(first.series), Int(second.series), first.index),
   }
-}
-
-fn site_of(catalog: Catalog, id: SeriesId) -> Site {
-  series = catalog.series(id)
-  Site { action: series.action, place: series.place }
 }
 
 fn users_of(run: Run) -> Users {
