@@ -74,21 +74,24 @@ fn Accesses.add_gap(edit self, a: Size, access: Access, c: Size?, c_site: Site?)
   by_object.get_or_insert(access.object, []).push(Gap { thread: access.thread, a, c })
 }
 
+// Lists each label and site that the run has, with each site that came next there, if any did.
+pub fn Accesses.sequels(self) -> List<(Str, Site, Site?)> { @gaps.keys() }
+
 // Whether to look for an interruption's whole triples, or for an A that had no C.
 pub type Ending = with_c | without_c
 
-// Offers triples to `test` until it accepts one, and returns that. Two loops make far too many to
-// offer them all. So these are the ones with B between, and those with a thread's nearest B on
-// either side. A farther B spans more, and is forced if the nearer one is.
-pub fn Accesses.find_triple(
+// Offers triples to `test` until it accepts one. Two loops make far too many to offer them all, so
+// these are the ones with B between, and those with a thread's nearest B on either side. A farther
+// B spans more, and is forced if the nearer one is.
+pub fn Accesses.has_triple(
   self,
   interruption: Interruption,
   ending: Ending,
   test: fn(Triple) -> Bool,
-) -> Triple? {
+) -> Bool {
   c_site: Site? = if ending is :with_c { interruption.c } else { none }
-  gaps = try @gaps.get((interruption.label, interruption.a, c_site))
-  visits = try @visits.get((interruption.label, interruption.b))
+  gaps = @gaps.get((interruption.label, interruption.a, c_site)) else return false
+  visits = @visits.get((interruption.label, interruption.b)) else return false
 
   // One site may touch all the objects of a run, and the other just a few.
   for at in 0..min(gaps.size, visits.size) {
@@ -100,13 +103,12 @@ pub fn Accesses.find_triple(
         if gap.thread == other.thread { continue }
         after_a = other.events.partition_point(event => event < gap.a)
         for b in other.events[max(after_a - 1, 0)..] {
-          triple = Triple { a: gap.a, b, c: gap.c }
-          if test(triple) { return triple }
+          if test(Triple { a: gap.a, b, c: gap.c }) { return true }
           if gap.c is some(c) and b > c { break }
         }
       }
     }
   }
 
-  none
+  false
 }

@@ -14,7 +14,7 @@ fn triples(short: Str, label: Str = "an object", ending: Ending = :with_c) -> Li
     c: Site { action: :write, place: known.place_id("c") },
   }
 
-  _ = Accesses(study.catalog, study.runs[0]).find_triple(interruption, ending, triple => {
+  _ = Accesses(study.catalog, study.runs[0]).has_triple(interruption, ending, triple => {
     found.push("{triple.a - 2} {triple.b - 2}{if triple.c is some(c) { " {c - 2}" } else { "" }}")
     false
   })

@@ -167,7 +167,7 @@ fn is_forced(run: Run, ordering: Ordering) -> Bool {
   forces_either_way(run, first, second)
 }
 
-fn forces_either_way(run: Run, a: Size, b: Size) -> Bool {
+pub fn forces_either_way(run: Run, a: Size, b: Size) -> Bool {
   run.history.order.forces(a, b) or run.history.order.forces(b, a)
 }
 

@@ -1,0 +1,143 @@
+// What the runs say about one interruption. Only `weigh` can make the Evidence that a report shows.
+import ./accesses { Accesses, Ending, Interruption, Triple }
+import ./catalog { Catalog, Site }
+import ./evidence { forces_either_way }
+import ./runs { Run }
+
+pub table Row  | label: Str       | has_order: Bool {
+  b_between    | "A, B, then C"   | true
+  no_c         | "A, B, and no C" | true
+  none_between | "no B between"   | false
+  silent       | "no evidence"    | false
+}
+
+// The accesses of all the runs.
+pub type Survey {
+  pub readonly catalog: read Catalog,
+  pub readonly logs: List<Accesses>,
+  usual_sites: Map<(Str, Site), Site?>,
+}
+
+pub fn Survey.new(catalog: Catalog, runs: [Run]) -> Survey {
+  logs = runs.map(run => Accesses(catalog, run))
+  var usual_sites = Map<(Str, Site), Site?>()
+  for log in logs {
+    if log.run.has_failed() { continue }
+    for (label, site, next) in log.sequels() {
+      edit usual = usual_sites.get_or_insert((label, site), next)
+      if usual != next { usual = none }
+    }
+  }
+
+  Survey { catalog, logs, usual_sites }
+}
+
+// Returns the site that every such access has next, in every passing run, if there's one.
+pub fn Survey.usual_site_after(self, label: Str, site: Site) -> Site? {
+  try @usual_sites.get((label, site))
+}
+
+// A triple of the run at this position.
+pub data Example { run: Size, triple: Triple }
+
+pub type Evidence {
+  pub readonly interruption: Interruption,
+  pub readonly rows: List<Row>,  // one for each run
+  pub readonly separation: Int,  // in pairs of a failing and a passing run, as for an ordering
+  pub readonly failing_example: Example,
+  pub readonly passing_example: Example,
+}
+
+// Returns none unless the interruption separates the runs, and some passing run with no B between
+// has an unforced triple.
+pub fn Survey.weigh(self, interruption: Interruption) -> Evidence? {
+  expects_c = @usual_site_after(interruption.label, interruption.a) == interruption.c
+  rows = @logs.map(log => observe(@catalog, log, interruption, expects_c))
+  separation = @count(rows, true, row => row.has_order) * @count(
+    rows,
+    false,
+    row => row is :none_between,
+  ) - @count(rows, true, row => row is :none_between) * @count(rows, false, row => row.has_order)
+  if separation <= 0 { return none }
+
+  passing_example = try @clearest(interruption, rows, :none_between)
+  failing_example = @clearest(interruption, rows, :b_between)
+    else @clearest(interruption, rows, :no_c)
+    else panic("some failing run has the order")
+  Evidence { interruption, rows, separation, failing_example, passing_example }
+}
+
+fn Survey.count(self, rows: [Row], has_failed: Bool, test: fn(Row) -> Bool) -> Int {
+  var count = 0
+  for at, log in @logs {
+    if log.run.has_failed() == has_failed and test(rows[at]) { count += 1 }
+  }
+
+  count
+}
+
+// A failing run can only be blamed for lacking C if the passing runs lead us to expect one.
+fn observe(catalog: Catalog, log: Accesses, interruption: Interruption, expects_c: Bool) -> Row {
+  run = log.run
+  is_interrupted = log.has_triple(interruption, :with_c, triple => triple.has_b_between())
+  if not run.has_failed() {
+    if is_interrupted { return :b_between }
+    if log.has_triple(interruption, :with_c, triple => not is_forced(catalog, run, triple)) {
+      return :none_between
+    }
+
+    return if log.has_triple(interruption, :with_c, _ => true) { :silent } else { :none_between }
+  }
+
+  if is_interrupted
+      and log.has_triple(interruption, :with_c, triple => is_race(catalog, run, triple)) {
+    return :b_between
+  }
+
+  is_cut_short =
+    expects_c and log.has_triple(interruption, :without_c, triple => triple.has_b_between())
+  if is_cut_short
+      and log.has_triple(interruption, :without_c, triple => is_race(catalog, run, triple)) {
+    return :no_c
+  }
+
+  if is_interrupted or is_cut_short { :silent } else { :none_between }
+}
+
+fn is_race(catalog: Catalog, run: Run, triple: Triple) -> Bool {
+  triple.has_b_between() and not is_forced(catalog, run, triple)
+}
+
+// With no C, the last event of A's thread stands in for it.
+fn is_forced(catalog: Catalog, run: Run, triple: Triple) -> Bool {
+  end = triple.c
+    else run.history.frontiers[catalog.series(run.history.events[triple.a].series).thread]
+  forces_either_way(run, triple.a, triple.b) or forces_either_way(run, triple.b, end)
+}
+
+// Of the runs that are in this row and favor the interruption, returns the unforced triple that has
+// the least to distract from it.
+fn Survey.clearest(self, interruption: Interruption, rows: [Row], row: Row) -> Example? {
+  ending: Ending = if row is :no_c { :without_c } else { :with_c }
+  var best: Example? = none
+  for at, log in @logs {
+    if rows[at] != row or log.run.has_failed() != row.has_order { continue }
+    _ = log.has_triple(interruption, ending, triple => {
+      example = Example { run: at, triple }
+      if triple.has_b_between() == row.has_order
+          and (best is not some(leader) or example.standing() < leader.standing())
+          and not is_forced(@catalog, log.run, triple) {
+        best = example
+      }
+
+      false
+    })
+  }
+
+  best
+}
+
+// The lower is shown. Runs are in order of name.
+fn Example.standing(self) -> (Int, Size, Size, Size) {
+  (@triple.span(), @run, @triple.a, @triple.b)
+}
