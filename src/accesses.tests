@@ -1,5 +1,4 @@
 import ./catalog { PlaceId }
-import ./entries { Action }
 import ./helpers { study_of }
 
 // Lists the triples of a read at `a`, a write at `b` and a write at `c`. Events are counted from 0,

@@ -6,7 +6,7 @@ import ./runs { Run }
 import ./sweep { Column, Score, columns_of, sweep }
 
 // Whether it can matter which of two actions on one object comes first.
-table conflicts(a: Action, b: Action) -> Bool {
+pub table conflicts(a: Action, b: Action) -> Bool {
   :spawn or :join or :new | _                       => false
   _                       | :spawn or :join or :new => false
   :free                   | _                       => true
