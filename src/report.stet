@@ -18,11 +18,14 @@ pub fn report(catalog: Catalog, runs: [Run], findings: [Evidence], limits: Limit
     return text + "No order of two racing events goes with the failures.\n"
   }
 
+  pairs = failing * (runs.size - failing)
   shown = findings.first_items(limits.findings)
   text.add(findings.size.with_noun("suspect ordering"))
   text.add(if shown.size < findings.size { ", of which this shows {shown.size}.\n" } else { ".\n" })
   for index, found in shown {
-    text.add("\n{index + 1}. A with no earlier B: separation {percentage(found)}\n")
+    text.add(
+      "\n{index + 1}. A with no earlier B: separation {percentage(found.separation(), pairs)}\n"
+    )
     for line in details(catalog, runs, found, limits) {
       text.add(if line.is_empty() { "\n" } else { "   {printf.replace_control_chars(line)}\n" })
     }
@@ -44,13 +47,14 @@ fn details(catalog: Catalog, runs: [Run], found: Evidence, limits: Limits) -> Li
     lines.push("A and B are forced into order in {found.forced.with_noun("run")}.")
   }
 
-  lines += counterexamples(catalog, runs, found, limits.counterexamples)
+  have_order = runs.map(run => observe(catalog, run, found.ordering) is :in_order | :first_alone)
+  lines += counterexamples(runs, have_order, limits.counterexamples)
   lines + timelines(catalog, runs, found.ordering)
 }
 
 // This rounds down, so that 100% means that there's no exception.
-fn percentage(found: Evidence) -> Text {
-  tenths = found.separation() * 1000 / (found.failing.total() * found.passing.total())
+fn percentage(separation: Int, pairs: Int) -> Text {
+  tenths = separation * 1000 / pairs
   if tenths == 0 { "under 0.1%" } else { "{tenths / 10}.{tenths % 10}%" }
 }
 
@@ -84,14 +88,19 @@ table ordinal_suffix(tens: Int, units: Int) -> Str {
 
 fn counts(found: Evidence) -> List<Text> {
   (failing, passing) = (found.failing, found.passing)
-  var rows: List<List<Text>> = [["", "failing", "passing"]]
-  for (label, failed, passed) in [
+  counts_table([
     ("A, then B", failing.in_order, passing.in_order),
     ("A, and no B", failing.first_alone, passing.first_alone),
     ("B, then A", failing.reversed, passing.reversed),
     ("B, and no A", failing.second_alone, passing.second_alone),
     ("no evidence", failing.silent, passing.silent),
-  ] {
+  ])
+}
+
+// Each row has its label, and its numbers of failing and passing runs.
+fn counts_table(counts: [(Str, Int, Int)]) -> List<Text> {
+  var rows: List<List<Text>> = [["", "failing", "passing"]]
+  for (label, failed, passed) in counts {
     if failed + passed > 0 {
       rows.push([label, failed.with_commas(), passed.with_commas()])
     }
@@ -100,12 +109,11 @@ fn counts(found: Evidence) -> List<Text> {
   unicode.format_table(rows, [:left, :right, :right]).lines().map(line => copy line)
 }
 
-fn counterexamples(catalog: Catalog, runs: [Run], found: Evidence, most: Count) -> List<Text> {
+fn counterexamples(runs: [Run], have_order: [Bool], most: Count) -> List<Text> {
   var passed_with = List<Text>(), failed_without = List<Text>()
-  for run in runs {
-    has_ordering = observe(catalog, run, found.ordering) is :in_order | :first_alone
-    if has_ordering and not run.has_failed() { passed_with.push(run.name) }
-    if run.has_failed() and not has_ordering { failed_without.push(run.name) }
+  for at, run in runs {
+    if have_order[at] and not run.has_failed() { passed_with.push(run.name) }
+    if run.has_failed() and not have_order[at] { failed_without.push(run.name) }
   }
 
   if passed_with.is_empty() and failed_without.is_empty() { return ["No counterexamples."] }

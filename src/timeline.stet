@@ -44,16 +44,24 @@ fn timeline(catalog: Catalog, run: Run, ordering: Ordering) -> List<Text> {
     shown.push(last)
   }
 
+  events_table(catalog, run, shown, [first, second])
+}
+
+const marks: List<Text> = ["A", "B", "C"]
+
+// `marked` has the events that are A, B and so on, or none for one that hadn't happened.
+fn events_table(catalog: Catalog, run: Run, take shown: List<Size>, marked: [Size?]) -> List<Text> {
   shown.sort()
   shown.dedup()
 
   // Undeclared objects are numbered afresh, so that the contested one is always object 1.
   var objects = Set<Size?>()
-  objects.add(run.history.tracks[ordering.first.series].object)
+  contested = marked[0] else panic("every timeline has A")
+  objects.add(run.object_of(run.history.events[contested].series))
 
   var rows: List<List<Text>> = [["", "line", "thread", "event", "place"]]
   for event in shown {
-    mark = if event == first { "A" } else if second == event { "B" } else { "" }
+    mark = if marked.find(event) is some(at) { marks[at] } else { "" }
     var what = describe(catalog, run, event, edit objects)
     if mark != "" { what.add(holding(catalog, run, event, edit objects)) }
     series = catalog.series(run.history.events[event].series)
@@ -73,7 +81,7 @@ fn timeline(catalog: Catalog, run: Run, ordering: Ordering) -> List<Text> {
   ]
   for row in unicode.format_table(rows, [:left, :right]).lines() { lines.push("  {row}") }
   lines.push("  {ending(run)}")
-  if second is none { lines.push("  B had not happened by then.") }
+  if marked.find(none) is some(at) { lines.push("  {marks[at]} had not happened by then.") }
   lines
 }
 
