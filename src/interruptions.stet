@@ -37,43 +37,66 @@ pub fn Survey.usual_site_after(self, label: Str, site: Site) -> Site? {
   try @usual_sites.get((label, site))
 }
 
+// How many runs are in each row.
+pub data Tally { b_between: Size = 0, no_c: Size = 0, none_between: Size = 0, silent: Size = 0 }
+
+pub fn Tally.of(self, row: Row) -> Size {
+  match row {
+    :b_between => @b_between
+    :no_c => @no_c
+    :none_between => @none_between
+    :silent => @silent
+  }
+}
+
+// As for an ordering, this counts pairs of a failing and a passing run.
+fn separation_of(failing: Tally, passing: Tally) -> Int {
+  (failing.b_between + failing.no_c) * passing.none_between
+    - failing.none_between * (passing.b_between + passing.no_c)
+}
+
 // A triple of the run at this position.
 pub data Example { run: Size, triple: Triple }
 
 pub type Evidence {
   pub readonly interruption: Interruption,
   pub readonly rows: List<Row>,  // one for each run
-  pub readonly separation: Int,  // in pairs of a failing and a passing run, as for an ordering
+  pub readonly failing: Tally,
+  pub readonly passing: Tally,
   pub readonly failing_example: Example,
   pub readonly passing_example: Example,
 }
+
+pub fn Evidence.separation(self) -> Int { separation_of(@failing, @passing) }
 
 // Returns none unless the interruption separates the runs, and some passing run with no B between
 // has an unforced triple.
 pub fn Survey.weigh(self, interruption: Interruption) -> Evidence? {
   expects_c = @usual_site_after(interruption.label, interruption.a) == interruption.c
   rows = @logs.map(log => observe(@catalog, log, interruption, expects_c))
-  separation = @count(rows, true, row => row.has_order) * @count(
-    rows,
-    false,
-    row => row is :none_between,
-  ) - @count(rows, true, row => row is :none_between) * @count(rows, false, row => row.has_order)
-  if separation <= 0 { return none }
+  (failing, passing) = (@tally(rows, true), @tally(rows, false))
+  if separation_of(failing, passing) <= 0 { return none }
 
   passing_example = try @clearest(interruption, rows, :none_between)
   failing_example = @clearest(interruption, rows, :b_between)
     else @clearest(interruption, rows, :no_c)
     else panic("some failing run has the order")
-  Evidence { interruption, rows, separation, failing_example, passing_example }
+  Evidence { interruption, rows, failing, passing, failing_example, passing_example }
 }
 
-fn Survey.count(self, rows: [Row], has_failed: Bool, test: fn(Row) -> Bool) -> Int {
-  var count = 0
+fn Survey.tally(self, rows: [Row], has_failed: Bool) -> Tally {
+  var counts = Tally {}
   for at, log in @logs {
-    if log.run.has_failed() == has_failed and test(rows[at]) { count += 1 }
+    if log.run.has_failed() != has_failed { continue }
+    match rows[at] {
+      :b_between => counts.b_between += 1
+      :no_c => counts.no_c += 1
+      :none_between => counts.none_between += 1
+      :silent => counts.silent += 1
+    }
   }
 
-  count
+  counts
 }
 
 // A failing run can only be blamed for lacking C if the passing runs lead us to expect one.

@@ -25,7 +25,7 @@ fn weighed(shorts: List<Text>) -> Weighed? {
 
   Weighed {
     rows: found.rows,
-    separation: found.separation,
+    separation: found.separation(),
     failing: brief(found.failing_example),
     passing: brief(found.passing_example),
   }

@@ -7,6 +7,7 @@ import ./ranking { rank }
 import ./rebuild { rebuild }
 import ./report { Count, Limits, report }
 import ./runs { Run }
+import ./suspects { rank_interruptions }
 
 // Finds the pairs of events whose order best separates a test's failing runs from its passing ones.
 // Each LOG is the log of one run, or a folder of them, named *.log. A log has lines of the form
@@ -15,6 +16,7 @@ data Options {
   logs: Logs,
   top: Count = 5,              // how many orderings to show
   counterexamples: Count = 3,  // how many runs of each kind to name
+  between: Bool,               // also rank accesses that come between two of another thread's
 }
 
 Options is cli.Cli { logs as "LOG", top as "-n --top" }
@@ -88,7 +90,8 @@ fn analyze(options: Options) -> Text {
   }
 
   limits = Limits { findings: options.top, counterexamples: options.counterexamples }
-  report(known, runs, rank(known, runs), limits)
+  between = if options.between { rank_interruptions(known, runs) } else { [] }
+  report(known, runs, rank(known, runs), limits, between)
 }
 
 fn main() -> u8 {

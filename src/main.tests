@@ -75,14 +75,14 @@ test "a reader that goes away ends the tool with 141" with scenarios {
 // Each log's name and its lines, which may be joined by "; ".
 type Files = List<(Text, Text)>
 
-fn expect_result(logs: Files, expected: CommandResult) {
+fn expect_result(logs: Files, expected: CommandResult, options: Str = "") {
   files = logs.map(((name, lines)) => (copy name, lines.replace("; ", "\n") + "\n"))
   scenarios.run(
     main,
     autostart: false,
     files: files.map(file => (file.0[..], file.1.bytes)),
     () => {
-      expect run_command(files.map(file => file.0).join(" ")) == expected
+      expect run_command(options + files.map(file => file.0).join(" ")) == expected
     },
   )
 }
@@ -425,5 +425,197 @@ test "a pair that's forced wherever both happen isn't shown" with scenarios {
   expect_report(logs, """
     3 runs: 1 failing, 2 passing.
     No order of two racing events goes with the failures.
+    """)
+}
+
+fn expect_report_with(options: Str, logs: Files, report: Str) {
+  expect_result(logs, CommandResult { exit_code: 0, stdout: "{report}\n" }, "{options} ")
+}
+
+test "a lost update is one interruption, whichever worker loses it on whichever turn"
+    with scenarios {
+  start = "1 new 7 balance @ main.c:2; 1 spawn 2 worker @ main.c:3; 1 spawn 3 worker @ main.c:3"
+
+  logs: Files = [
+    (
+      "f1.log",
+      """
+        {start}
+        2 read 7 @ bank.c:14; 2 write 7 @ bank.c:15
+        3 read 7 @ bank.c:14
+        2 read 7 @ bank.c:14; 2 write 7 @ bank.c:15
+        3 write 7 @ bank.c:15; 3 read 7 @ bank.c:14; 3 write 7 @ bank.c:15
+        fail total is 3
+        """,
+    ),
+    (
+      "f2.log",
+      """
+        {start}
+        2 read 7 @ bank.c:14
+        3 read 7 @ bank.c:14; 3 write 7 @ bank.c:15
+        2 write 7 @ bank.c:15; 2 read 7 @ bank.c:14; 2 write 7 @ bank.c:15
+        3 read 7 @ bank.c:14; 3 write 7 @ bank.c:15
+        fail total is 3
+        """,
+    ),
+    (
+      "p1.log",
+      """
+        {start}
+        2 read 7 @ bank.c:14; 2 write 7 @ bank.c:15; 2 read 7 @ bank.c:14; 2 write 7 @ bank.c:15
+        3 read 7 @ bank.c:14; 3 write 7 @ bank.c:15; 3 read 7 @ bank.c:14; 3 write 7 @ bank.c:15
+        pass
+        """,
+    ),
+    (
+      "p2.log",
+      """
+        {start}
+        3 read 7 @ bank.c:14; 3 write 7 @ bank.c:15; 3 read 7 @ bank.c:14; 3 write 7 @ bank.c:15
+        2 read 7 @ bank.c:14; 2 write 7 @ bank.c:15; 2 read 7 @ bank.c:14; 2 write 7 @ bank.c:15
+        pass
+        """,
+    ),
+  ]
+
+  expect_report_with("--between --top 1", logs, """
+    4 runs: 2 failing, 2 passing.
+    5 suspect orderings, of which this shows 1.
+
+    1. B between A and C: separation 100.0%
+       A: a thread reads balance at bank.c:14
+       B: another thread writes it at bank.c:15
+       C: A's thread writes it at bank.c:15
+
+                     failing  passing
+       A, B, then C        2        0
+       no B between        0        2
+
+       No counterexamples.
+
+       Failing run f1.log:
+            line  thread         event           place
+         A     6  main/worker#2  reads balance   bank.c:14
+               7  main/worker    reads balance   bank.c:14
+         B     8  main/worker    writes balance  bank.c:15
+         C     9  main/worker#2  writes balance  bank.c:15
+              10  main/worker#2  reads balance   bank.c:14
+         It failed on line 12: total is 3
+
+       Passing run p1.log:
+            line  thread         event           place
+               6  main/worker    reads balance   bank.c:14
+         B     7  main/worker    writes balance  bank.c:15
+         A     8  main/worker#2  reads balance   bank.c:14
+         C     9  main/worker#2  writes balance  bank.c:15
+              10  main/worker#2  reads balance   bank.c:14
+         It passed on line 12.
+    """)
+}
+
+test "a run that failed before C has the interruption" with scenarios {
+  start = "1 spawn 2 writer @ main.c:4; 1 spawn 3 reader @ main.c:5"
+
+  logs: Files = [
+    (
+      "f1.log",
+      "{start}; 2 write r @ w.c:4; 3 read r @ r.c:7; fail bad checksum; 2 write r @ w.c:5",
+    ),
+    ("p1.log", "{start}; 3 read r @ r.c:7; 2 write r @ w.c:4; 2 write r @ w.c:5; pass"),
+    ("p2.log", "{start}; 2 write r @ w.c:4; 2 write r @ w.c:5; 3 read r @ r.c:7; pass"),
+  ]
+
+  expect_report_with("--between --top 1", logs, """
+    3 runs: 1 failing, 2 passing.
+    3 suspect orderings, of which this shows 1.
+
+    1. B between A and C: separation 100.0%
+       A: a thread writes an object at w.c:4
+       B: another thread reads it at r.c:7
+       C: A's thread writes it at w.c:5
+
+                       failing  passing
+       A, B, and no C        1        0
+       no B between          0        2
+
+       No counterexamples.
+
+       Failing run f1.log:
+            line  thread       event            place
+         A     3  main/writer  writes object 1  w.c:4
+         B     4  main/reader  reads object 1   r.c:7
+         It failed on line 5: bad checksum
+         C had not happened by then.
+
+       Passing run p1.log:
+            line  thread       event            place
+         B     3  main/reader  reads object 1   r.c:7
+         A     4  main/writer  writes object 1  w.c:4
+         C     5  main/writer  writes object 1  w.c:5
+         It passed on line 6.
+    """)
+}
+
+test "an ordering comes before an interruption that it ties with" with scenarios {
+  start = "1 new x count @ main.c:2; 1 spawn 2 left @ main.c:4; 1 spawn 3 right @ main.c:5"
+
+  logs: Files = [
+    ("f1.log", "{start}; 2 read x @ l.c:1; 3 write x @ r.c:1; 2 read x @ l.c:2; fail"),
+    ("p1.log", "{start}; 3 write x @ r.c:1; 2 read x @ l.c:1; 2 read x @ l.c:2; pass"),
+  ]
+
+  expect_report_with("--between", logs, """
+    2 runs: 1 failing, 1 passing.
+    2 suspect orderings.
+
+    1. A with no earlier B: separation 100.0%
+       A: main/left reads count at l.c:1
+       B: main/right writes count at r.c:1
+
+                  failing  passing
+       A, then B        1        0
+       B, then A        0        1
+
+       No counterexamples.
+
+       Failing run f1.log:
+            line  thread      event         place
+         A     4  main/left   reads count   l.c:1
+         B     5  main/right  writes count  r.c:1
+               6  main/left   reads count   l.c:2
+         It failed on line 7.
+
+       Passing run p1.log:
+            line  thread      event         place
+         B     4  main/right  writes count  r.c:1
+         A     5  main/left   reads count   l.c:1
+               6  main/left   reads count   l.c:2
+         It passed on line 7.
+
+    2. B between A and C: separation 100.0%
+       A: a thread reads count at l.c:1
+       B: another thread writes it at r.c:1
+       C: A's thread reads it at l.c:2
+
+                     failing  passing
+       A, B, then C        1        0
+       no B between        0        1
+
+       No counterexamples.
+
+       Failing run f1.log:
+            line  thread      event         place
+         A     4  main/left   reads count   l.c:1
+         B     5  main/right  writes count  r.c:1
+         C     6  main/left   reads count   l.c:2
+         It failed on line 7.
+
+       Passing run p1.log:
+            line  thread      event         place
+         B     4  main/right  writes count  r.c:1
+         A     5  main/left   reads count   l.c:1
+         C     6  main/left   reads count   l.c:2
+         It passed on line 7.
     """)
 }

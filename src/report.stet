@@ -4,14 +4,38 @@ import printf
 import unicode
 import ./catalog { Catalog, Operation }
 import ./evidence { Evidence, observe }
+import ./interruptions { Row }
 import ./runs { Run }
-import ./timeline { timelines }
+import ./suspects
+import ./timeline { timelines, triple_timeline }
 
 // How much to show. `counterexamples` is the most runs of each kind to name.
 pub data Limits { findings: Count, counterexamples: Count }
 pub type Count = Int where it >= 1
 
-pub fn report(catalog: Catalog, runs: [Run], findings: [Evidence], limits: Limits) -> Text {
+type Finding = ordering(read Evidence) | interruption(read interruptions.Evidence)
+
+fn Finding.separation(self) -> Int {
+  match self {
+    :ordering(found) => found.separation()
+    :interruption(found) => found.separation()
+  }
+}
+
+// Each kind of finding is given best first.
+pub fn report(
+  catalog: Catalog,
+  runs: [Run],
+  orderings: [Evidence],
+  limits: Limits,
+  between: [interruptions.Evidence] = [],
+) -> Text {
+  // The sort is stable, so orderings come first in a tie.
+  var findings = List<Finding>()
+  for found in orderings { findings.push(:ordering(found)) }
+  for found in between { findings.push(:interruption(found)) }
+  findings.sort_by(finding => -finding.separation())
+
   failing = runs.count(run => run.has_failed())
   var text = "{runs.size.with_noun("run")}: {failing.with_commas()} failing, {(runs.size - failing).with_commas()} passing.\n"
   if findings.is_empty() {
@@ -22,11 +46,15 @@ pub fn report(catalog: Catalog, runs: [Run], findings: [Evidence], limits: Limit
   shown = findings.first_items(limits.findings)
   text.add(findings.size.with_noun("suspect ordering"))
   text.add(if shown.size < findings.size { ", of which this shows {shown.size}.\n" } else { ".\n" })
-  for index, found in shown {
-    text.add(
-      "\n{index + 1}. A with no earlier B: separation {percentage(found.separation(), pairs)}\n"
-    )
-    for line in details(catalog, runs, found, limits) {
+  for index, finding in shown {
+    (title, lines) = match finding {
+      :ordering(found) => ("A with no earlier B", details(catalog, runs, found, limits))
+      :interruption(found) =>
+        ("B between A and C", interruption_details(catalog, runs, found, limits))
+    }
+
+    text.add("\n{index + 1}. {title}: separation {percentage(finding.separation(), pairs)}\n")
+    for line in lines {
       text.add(if line.is_empty() { "\n" } else { "   {printf.replace_control_chars(line)}\n" })
     }
   }
@@ -50,6 +78,26 @@ fn details(catalog: Catalog, runs: [Run], found: Evidence, limits: Limits) -> Li
   have_order = runs.map(run => observe(catalog, run, found.ordering) is :in_order | :first_alone)
   lines += counterexamples(runs, have_order, limits.counterexamples)
   lines + timelines(catalog, runs, found.ordering)
+}
+
+fn interruption_details(
+  catalog: Catalog,
+  runs: [Run],
+  found: interruptions.Evidence,
+  limits: Limits,
+) -> List<Text> {
+  var lines = suspects.describe(catalog, found.interruption)
+  lines.push("")
+  lines += counts_table(
+    Row.all.map(row => (row.label, found.failing.of(row), found.passing.of(row)))
+  )
+  lines.push("")
+  lines += counterexamples(runs, found.rows.map(row => row.has_order), limits.counterexamples)
+  for example in [found.failing_example, found.passing_example] {
+    lines += triple_timeline(catalog, runs[example.run], example.triple)
+  }
+
+  lines
 }
 
 // This rounds down, so that 100% means that there's no exception.

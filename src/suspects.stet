@@ -17,7 +17,7 @@ pub fn rank_interruptions(catalog: Catalog, runs: [Run]) -> List<Evidence> {
 
   suspects
     .filter_map(suspect => survey.weigh(suspect))
-    .sorted_by(found => (-found.separation, describe(catalog, found.interruption)))
+    .sorted_by(found => (-found.separation(), describe(catalog, found.interruption)))
 }
 
 // Returns the report's lines on A, B and C, which also settle a tie.

@@ -7,7 +7,7 @@ fn findings(shorts: List<Text>) -> List<Text> {
   rank_interruptions(study.catalog, study.runs).map(found => {
     Interruption { label, a, b, c } = found.interruption
     places = [a, b, c].map(site => study.catalog.place(site.place)).join(" ")
-    "{label} {places}: {found.separation}"
+    "{label} {places}: {found.separation()}"
   })
 }
 

@@ -1,5 +1,6 @@
-// The few events around an ordering's two operations, in one run.
+// The few events around an ordering's two operations, or an interruption's three, in one run.
 import unicode
+import ./accesses { Triple }
 import ./catalog { Catalog, SeriesId, ThreadId, intern }
 import ./evidence { Ordering, observe, orders_pair }
 import ./runs { Run }
@@ -45,6 +46,12 @@ fn timeline(catalog: Catalog, run: Run, ordering: Ordering) -> List<Text> {
   }
 
   events_table(catalog, run, shown, [first, second])
+}
+
+pub fn triple_timeline(catalog: Catalog, run: Run, triple: Triple) -> List<Text> {
+  var shown = with_neighbors(run, triple.a) + with_neighbors(run, triple.b)
+  if triple.c is some(c) { shown += with_neighbors(run, c) }
+  events_table(catalog, run, shown, [triple.a, triple.b, triple.c])
 }
 
 const marks: List<Text> = ["A", "B", "C"]
