@@ -30,14 +30,18 @@ pub fn is_declared(object: Str) -> Bool { creations.any(creation => creation.0 =
 
 type Script = List<Act>
 
-pub fn traces_for(seed: u64) -> List<Trace> {
+// With `is_busy`, each thread ends with a loop of accesses and messages, and runs in bursts. So
+// they interrupt each other in some runs, forced or not, and not in others.
+pub fn traces_for(seed: u64, is_busy: Bool = false) -> List<Trace> {
   var rng = random.new(seed), scripts = List<Script>(), traces = List<Trace>()
   for thread in ["main"] + family.map(member => member.0) {
-    scripts.push(script_for(edit rng, thread))
+    var script = script_for(edit rng, thread)
+    if is_busy { script += loop_for(edit rng, thread) }
+    scripts.push(script)
   }
 
   for index in 0..rng.between(2, 8) {
-    var acts = schedule(edit rng, scripts)
+    var acts = schedule(edit rng, scripts, is_busy)
     has_failed = index == 0 or (index > 1 and rng.chance(0.5))
     if has_failed and rng.chance(0.5) { acts.truncate(rng.below(acts.size + 1)) }
     traces.push(Trace { acts, has_failed })
@@ -69,6 +73,27 @@ fn script_for(edit rng: random.Rng, thread: Str) -> Script {
   })
 }
 
+fn loop_for(edit rng: random.Rng, thread: Str) -> Script {
+  var body = Script()
+  for _ in 0..rng.between(1, 3) {
+    (action, target) = (["read", "write"][rng.below(2)], ["box", "box", "box#2", "x"][rng.below(4)])
+    body.push(Act { thread, action, target, id: "", place: "g.c:{rng.between(9, 10)}" })
+    if rng.chance(0.7) {
+      body += ["recv", "send"].map(word => Act {
+        thread,
+        action: word,
+        target: "s",
+        id: "",
+        place: "g.c:1",
+      })
+    }
+  }
+
+  var script = List.filled(rng.between(1, 3), body).flat_map(turn => turn)
+  script.push(Act { ..body[0], place: "g.c:11" })
+  script
+}
+
 fn work(edit rng: random.Rng, most: Size) -> List<(Text, Text)> {
   var steps = List<(Text, Text)>()
   for _ in 0..rng.between(0, most) {
@@ -95,14 +120,18 @@ fn work(edit rng: random.Rng, most: Size) -> List<(Text, Text)> {
 // Runs until every thread has finished or is stuck. Some steps are skipped, as if by a branch, and
 // so is a receive that finds no message, or the use of an object that isn't there yet.
 // Only an object that has a new is used after it's freed.
-fn schedule(edit rng: random.Rng, take scripts: List<Script>) -> List<Act> {
-  var acts = List<Act>(), left = scripts
+fn schedule(edit rng: random.Rng, take scripts: List<Script>, is_busy: Bool) -> List<Act> {
+  var acts = List<Act>(), left = scripts, running = 0
   loop {
     ready = List
       .filled_by(left.size, index => index)
       .filter(index => { left[index].first() is some(act) and can_do(act, acts, left) })
 
-    var act = left[rng.choice(ready) else return acts].remove(0)
+    if not (is_busy and ready.has(running) and rng.chance(0.7)) {
+      running = rng.choice(ready) else return acts
+    }
+
+    var act = left[running].remove(0)
     if act.target == "either" {
       act.target = if rng.chance(0.5) { "x" } else { "y" }
     }

@@ -1,4 +1,8 @@
+import ./between_model { interruptions_of }
 import ./helpers { study_of }
+import ./model { replay }
+import ./programs { Trace, log_of, plain_log_of, traces_for }
+import ./rebuild { rebuild }
 
 // Ranks runs that each begin by starting threads 2, 3 and 4. A finding is written as its label, its
 // three places, and its separation.
@@ -59,4 +63,64 @@ test "an interruption that only comes after the failure isn't a cause" {
     "{update(2)}{update(3)}pass",
     "2 read x @ get; fail; {update(3)}2 write x @ put",
   ]).is_empty()
+}
+
+// A run's number, and the positions of A, B and C in it.
+type Shown = (Int, Int, Int, Int?)
+
+data Summary { lines: List<Text>, rows: List<Text>, separation: Int, examples: List<Shown> }
+
+fn summaries(logs: [Text]) -> List<Summary> {
+  var known = Catalog(), rebuilt = List<Run>()
+  for log in logs { rebuilt.push(rebuild(edit known, "a", log)) }
+  rank_interruptions(known, rebuilt).map(found => Summary {
+    lines: describe(known, found.interruption),
+    rows: found.rows.map(row => copy row.label),
+    separation: found.separation(),
+    examples: [found.failing_example, found.passing_example].map(example => {
+      (example.run, example.triple.a, example.triple.b, example.triple.c)
+    }),
+  })
+}
+
+fn model_summaries(traces: [Trace]) -> List<Summary> {
+  interruptions_of(traces.map(replay)).map(suspect => Summary {
+    lines: suspect.lines(),
+    rows: suspect.runs.map(run => run.row()),
+    separation: suspect.score(),
+    examples: [true, false].map(has_failed => {
+      (number, instance) = suspect.shown(has_failed) else panic("it's ranked")
+      (number, instance.a, instance.b, instance.c)
+    }),
+  })
+}
+
+test "the interruptions agree with the model" (seed: u64) {
+  traces = traces_for(seed, each(false, true))
+  expect summaries(traces.map(trace => log_of(trace, seed))) == model_summaries(traces)
+}
+
+test "the made-up programs put runs in every row" {
+  var seen = Map<(Bool, Text), Int>()
+  for seed in 0..100 {
+    traces = traces_for(u64(seed), is_busy: true)
+    found = model_summaries(traces)
+    expect summaries(traces.map(trace => log_of(trace, 0))) == found
+    for summary in found {
+      for at, row in summary.rows { seen.increment((traces[at].has_failed, row)) }
+    }
+  }
+
+  expect seen.size == 7 and seen.all((_, count) => count >= 5)
+}
+
+// A thread is matched between runs by its NAME, so these leave no thread with a match.
+test "interruptions are counted the same when each run has other threads" (seed: u64) {
+  var logs = List<Text>(), renamed = List<Text>()
+  for number, trace in traces_for(seed, is_busy: true) {
+    logs.push(plain_log_of(trace))
+    renamed.push(logs[number].replace(" w @", " w{number} @"))
+  }
+
+  expect summaries(renamed) == summaries(logs)
 }
