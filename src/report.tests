@@ -81,10 +81,12 @@ test "a log can't send control codes to the terminal" {
 fn full_report(
   logs: [Text],
   limits: Limits = Limits { findings: 1000, counterexamples: 9 },
+  between: Bool = false,
 ) -> Text {
   var known = Catalog(), rebuilt = List<Run>()
   for index, log in logs { rebuilt.push(rebuild(edit known, "{index}.log", log)) }
-  report(known, rebuilt, ranking.rank(known, rebuilt), limits)
+  found = if between { suspects.rank_interruptions(known, rebuilt) } else { [] }
+  report(known, rebuilt, ranking.rank(known, rebuilt), limits, found)
 }
 
 type Few = Int where 1 <= it <= 4
@@ -94,6 +96,26 @@ test "the whole report agrees with the model" (seed: u64, top: Few?, counterexam
   limits = Limits { findings: top else 1000, counterexamples }
   printed = full_report(traces.map(trace => log_of(trace, seed)), limits)
   expect unpadded(printed) == unpadded(expected_report(traces, limits.findings, counterexamples))
+}
+
+// Each log has its own numbers and goes on after its failure, and the model sees neither.
+test "the whole report with interruptions agrees with the model" (
+  seed: u64,
+  top: Few?,
+  counterexamples: Few,
+) {
+  traces = traces_for(seed, is_busy: true)
+  limits = Limits { findings: top else 1000, counterexamples }
+  var logs = List<Text>()
+  for index, trace in traces {
+    logs.push(
+      log_of(trace, seed +% u64(index))
+        + if trace.has_failed { log_of(traces[1], seed) } else { "" }
+    )
+  }
+
+  expect unpadded(full_report(logs, limits, between: true))
+    == unpadded(expected_report(traces, limits.findings, counterexamples, between: true))
 }
 
 fn unpadded(text: Str) -> Text {
@@ -210,6 +232,7 @@ test "a damaged log is refused or reported on" (seed: u64, position: u16, new_by
     rebuilt.push(rebuild(edit known, "a", log) catch _ { return })
   }
 
-  findings = ranking.rank(known, rebuilt)
-  expect report(known, rebuilt, findings, Limits { findings: 1000, counterexamples: 9 }) != ""
+  (findings, found) = (ranking.rank(known, rebuilt), suspects.rank_interruptions(known, rebuilt))
+  expect report(known, rebuilt, findings, Limits { findings: 1000, counterexamples: 9 }, found)
+    != ""
 }

@@ -1,13 +1,22 @@
 // Writes the report that the made-up programs should get, from the model and from what README.md
 // and NOTES.md say. It uses nothing of the tool's, and doesn't line up columns.
+import ./between_model { Suspect, interruptions_of }
 import ./model { Key, Replay, delivers, ranking_of, replay, score, votes_on }
 import ./programs { Trace, is_declared, line_number }
 
-pub fn expected_report(traces: [Trace], top: Int, most_names: Int) -> Text {
+// A finding's lines, after the one that has its title and its separation.
+data Section { score: Int, title: Text, lines: List<Text> }
+
+pub fn expected_report(traces: [Trace], top: Int, most_names: Int, between: Bool = false) -> Text {
   runs = traces.map(replay)
   failing = traces.count(trace => trace.has_failed)
   passing = traces.size - failing
-  ranked = ranking_of(traces)
+  var ranked = ranking_of(traces).map(((a, b)) => ordering_section(runs, a, b, most_names))
+  for suspect in if between { interruptions_of(runs) } else { [] } {
+    at = ranked.count(section => section.score >= suspect.score())
+    ranked.insert(at, interruption_section(runs, suspect, most_names))
+  }
+
   var lines: List<Text> = ["{traces.size} runs: {failing} failing, {passing} passing."]
   lines.push(match ranked.size {
     0 => "No order of two racing events goes with the failures."
@@ -16,42 +25,72 @@ pub fn expected_report(traces: [Trace], top: Int, most_names: Int) -> Text {
     size => "{size} suspect orderings."
   })
 
-  for index, (a, b) in ranked.first_items(top) {
-    tenths = score(votes_on(runs, a, b)) * 1000 / (failing * passing)
-    lines.push("{index + 1}. A with no earlier B: separation {tenths / 10}.{tenths % 10}%")
-    lines += ["A: {operation(a)}", "B: {operation(b)}", "failing passing"]
-    for row in ["A, then B", "A, and no B", "B, then A", "B, and no A", "no evidence"] {
-      (failed, passed) = (runs_in(runs, a, b, true, [row]), runs_in(runs, a, b, false, [row]))
-      if failed.size + passed.size > 0 { lines.push("{row} {failed.size} {passed.size}") }
-    }
-
-    forced = runs.count(run => run.forces(a, b))
-    if forced > 0 {
-      lines.push(
-        "A and B are forced into order in {forced} run{if forced > 1 { "s" } else { "" }}."
-      )
-    }
-
-    lines += counterexamples(runs, a, b, most_names)
-    lines += timeline(runs, runs_in(runs, a, b, true, ["A, then B", "A, and no B"]), a, b)
-    lines += timeline(runs, runs_in(runs, a, b, false, ["B, then A"]), a, b)
+  for index, section in ranked.first_items(top) {
+    tenths = section.score * 1000 / (failing * passing)
+    lines.push("{index + 1}. {section.title}: separation {tenths / 10}.{tenths % 10}%")
+    lines += section.lines
   }
 
   lines.join("\n")
 }
 
-// Returns the numbers of the runs that have this verdict, and are in one of these rows.
-fn runs_in(runs: [Replay], a: Key, b: Key, has_failed: Bool, rows: [Text]) -> List<Int> {
+fn ordering_section(runs: [Replay], a: Key, b: Key, most_names: Int) -> Section {
+  rows = runs.map(run => run.row(a, b))
+  var lines: List<Text> = ["A: {operation(a)}", "B: {operation(b)}"]
+  lines += counts(runs, rows, [
+    "A, then B", "A, and no B", "B, then A", "B, and no A", "no evidence",
+  ])
+  forced = runs.count(run => run.forces(a, b))
+  if forced > 0 {
+    lines.push("A and B are forced into order in {forced} run{if forced > 1 { "s" } else { "" }}.")
+  }
+
+  lines += counterexamples(runs, rows, most_names)
+  lines += timeline(runs, runs_in(runs, rows, true, row => row.starts_with("A")), a, b)
+  lines += timeline(runs, runs_in(runs, rows, false, row => row == "B, then A"), a, b)
+  Section { score: score(votes_on(runs, a, b)), title: "A with no earlier B", lines }
+}
+
+fn interruption_section(runs: [Replay], suspect: Suspect, most_names: Int) -> Section {
+  rows = suspect.runs.map(run => run.row())
+  var lines = suspect.lines()
+  lines += counts(runs, rows, ["A, B, then C", "A, B, and no C", "no B between", "no evidence"])
+  lines += counterexamples(runs, rows, most_names)
+  for has_failed in [true, false] {
+    (number, shown) = suspect.shown(has_failed) else panic("it's ranked")
+    var marks = Map<Int, Text>.of_pairs([(shown.a, "A"), (shown.b, "B")])
+    if shown.c is some(c) { marks[c] = "C" }
+    lines += events(runs[number], number, marks, none)
+    if shown.c is none { lines.push("C had not happened by then.") }
+  }
+
+  Section { score: suspect.score(), title: "B between A and C", lines }
+}
+
+// Returns the numbers of the runs that have this verdict, and whose row passes the test.
+fn runs_in(runs: [Replay], rows: [Text], has_failed: Bool, test: fn(Str) -> Bool) -> List<Int> {
   List.filled_by(runs.size, number => number).filter(number => {
-    runs[number].trace.has_failed == has_failed and rows.has(runs[number].row(a, b))
+    runs[number].trace.has_failed == has_failed and test(rows[number])
   })
 }
 
-fn counterexamples(runs: [Replay], a: Key, b: Key, most_names: Int) -> List<Text> {
+fn counts(runs: [Replay], rows: [Text], labels: [Text]) -> List<Text> {
+  var lines: List<Text> = ["failing passing"]
+  for label in labels {
+    failed = runs_in(runs, rows, true, row => row == label).size
+    passed = runs_in(runs, rows, false, row => row == label).size
+    if failed + passed > 0 { lines.push("{label} {failed} {passed}") }
+  }
+
+  lines
+}
+
+// The rows that have the order are those that begin with A.
+fn counterexamples(runs: [Replay], rows: [Text], most_names: Int) -> List<Text> {
   var lines = List<Text>()
   for (what, numbers) in [
-    ("passed with", runs_in(runs, a, b, false, ["A, then B", "A, and no B"])),
-    ("failed without", runs_in(runs, a, b, true, ["B, then A", "B, and no A", "no evidence"])),
+    ("passed with", runs_in(runs, rows, false, row => row.starts_with("A"))),
+    ("failed without", runs_in(runs, rows, true, row => not row.starts_with("A"))),
   ] {
     if numbers.is_empty() { continue }
     var names = numbers.first_items(most_names).map(number => "{number}.log").join(", ")
@@ -93,26 +132,32 @@ fn verb(action: Str) -> Text {
 fn timeline(runs: [Replay], candidates: [Int], a: Key, b: Key) -> List<Text> {
   unforced = candidates.filter(candidate => not runs[candidate].forces(a, b))
   number = unforced.sorted_by(candidate => gap(runs[candidate], a, b))[0]
-  (run, acts) = (runs[number], runs[number].trace.acts)
-  at_a = run.keys.find(a) else panic("both kinds of run have A")
-  at_b = run.keys.find(b)
+  run = runs[number]
+  var marks = Map<Int, Text>()
+  marks[run.keys.find(a) else panic("both kinds of run have A")] = "A"
+  if run.keys.find(b) is some(at) {
+    marks[at] = "B"
+    return events(run, number, marks, none)
+  }
+
+  var lines = events(run, number, marks, run.progress_of(b.kind.thread))
+  lines.push("B had not happened by then.")
+  lines
+}
+
+// Shows the marked acts, of which A is listed first, their neighbors, and perhaps one more.
+fn events(run: Replay, number: Int, marks: Map<Int, Text>, extra: Int?) -> List<Text> {
+  acts = run.trace.acts
   var lines: List<Text> = [
     "{if run.trace.has_failed { "Failing" } else { "Passing" }} run {number}.log:",
     "line thread event place",
   ]
 
-  var objects = Set.of([copy acts[at_a].target])
+  var objects = Set.of([copy acts[marks.key_at(0)].target])
   for at, act in acts {
-    is_shown = is_beside(run, at, at_a)
-      or if at_b is some(other) {
-        is_beside(run, at, other)
-      } else {
-        at == run.progress_of(b.kind.thread)
-      }
+    if extra != at and not marks.any((marked, _) => is_beside(run, at, marked)) { continue }
 
-    if not is_shown { continue }
-
-    mark = if at == at_a { "A" } else if at_b == at { "B" } else { "" }
+    mark = marks.get(at) else ""
     var what = "{verb(act.action)} {name_of(edit objects, act.target)}"
     for send in 0..at {
       if delivers(acts, send, at) {
@@ -132,7 +177,6 @@ fn timeline(runs: [Replay], candidates: [Int], a: Key, b: Key) -> List<Text> {
   lines.push(
     "It {if run.trace.has_failed { "failed" } else { "passed" }} on line {line_number(acts.size)}."
   )
-  if at_b is none { lines.push("B had not happened by then.") }
   lines
 }
 
