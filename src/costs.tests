@@ -7,6 +7,7 @@ import ./ranking { rank }
 import ./rebuild { rebuild }
 import ./report { Limits, report }
 import ./runs { Run }
+import ./suspects { rank_interruptions }
 
 fn report_on(logs: [Text]) -> Text {
   var known = Catalog(), rebuilt = List<Run>()
@@ -125,4 +126,40 @@ test "long loops, however far they drift apart and whatever forces them" (seed: 
   }
 
   expect report_in_time(logs).starts_with("4 runs")
+}
+
+// Returns how many interruptions are ranked. Orderings are left out, so they can't hide the cost.
+fn interruptions_within_limits(logs: [Text]) -> Int {
+  (cpu, memory) = (time_per_line * line_count(logs), bytes_per_line * line_count(logs))
+  tasks.isolated(limits: tasks.Limits { cpu: :total(cpu), memory }, () => {
+    var known = Catalog(), rebuilt = List<Run>()
+    for log in logs { rebuilt.push(rebuild(edit known, "a", log)) }
+    rank_interruptions(known, rebuilt).size
+  })
+}
+
+test "an interruption in long loops, however far they drift apart and whatever forces them" {
+  (burst, message_chance) = (each(1, 100, 100_000), each(0.0, 0.2, 1.0))
+  var rng = random.new(1)
+  loops =
+    looping_log(edit rng, 5000, burst, message_chance).replace("1 write", "1 read n @ e\n1 write")
+  kept = "1 read n @ e\n1 write n @ b\n2 write n @ b\n"
+  lost = "1 read n @ e\n2 write n @ b\n1 write n @ b\n"
+  expect interruptions_within_limits(["{loops}{kept}pass\n", "{loops}{lost}fail\n"]) == 1
+}
+
+test "thousands of interruptions, each on one of the objects that share a name" {
+  var passing = "0 spawn 1 @ a\n0 spawn 2 @ a\n", failing = copy passing
+  for n in 0..10_000 {
+    passing.add("1 read x{n} @ e\n1 write x{n} @ b\n2 write x{n} @ b{n}\n")
+    failing.add("1 read x{n} @ e\n2 write x{n} @ b{n}\n1 write x{n} @ b\n")
+  }
+
+  expect interruptions_within_limits([passing + "pass\n", failing + "fail\n"]) == 10_000
+}
+
+test "an object that one thread uses at thousands of places" {
+  var log = "0 spawn 1 @ a\n0 spawn 2 @ a\n"
+  for n in 0..10_000 { log.add("1 read x @ e{n}\n1 write x @ b{n}\n") }
+  expect interruptions_within_limits([log + "pass\n", log + "fail\n"]) == 0
 }
