@@ -80,6 +80,25 @@ pub fn Accesses.sequels(self) -> List<(Str, Site, Site?)> { @gaps.keys() }
 // Whether to look for an interruption's whole triples, or for an A that had no C.
 pub type Ending = with_c | without_c
 
+// Whether this is one of the interruption's triples, going by the accesses as they were filed.
+pub spec fn Accesses.holds(
+  self,
+  interruption: Interruption,
+  ending: Ending,
+  triple: Triple,
+) -> Bool {
+  c_site: Site? = if ending is :with_c { interruption.c } else { none }
+  @gaps.get((interruption.label, interruption.a, c_site)) is some(gaps)
+    and @visits.get((interruption.label, interruption.b)) is some(visits)
+    and any object, own in gaps {
+      visits.get(object) is some(others) and any gap in own {
+        gap.a == triple.a
+          and gap.c == triple.c
+          and any other in others { other.thread != gap.thread and other.events.has(triple.b) }
+      }
+    }
+}
+
 // Offers triples to `test` until it accepts one. Two loops make far too many to offer them all, so
 // these are the ones with B between, and those with a thread's nearest B on either side. A farther
 // B spans more, and is forced if the nearer one is.

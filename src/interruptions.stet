@@ -72,6 +72,8 @@ pub fn Evidence.separation(self) -> Int { separation_of(@failing, @passing) }
 // Returns none unless the interruption separates the runs, and some passing run with no B between
 // has an unforced triple.
 pub fn Survey.weigh(self, interruption: Interruption) -> Evidence? {
+  claim if result is some(found) { found.is_true_of(@catalog, @logs) }
+
   expects_c = @usual_site_after(interruption.label, interruption.a) == interruption.c
   rows = @logs.map(log => observe(@catalog, log, interruption, expects_c))
   (failing, passing) = (@tally(rows, true), @tally(rows, false))
@@ -84,7 +86,76 @@ pub fn Survey.weigh(self, interruption: Interruption) -> Evidence? {
   Evidence { interruption, rows, failing, passing, failing_example, passing_example }
 }
 
+// What `weigh` promises.
+pub spec fn Evidence.is_true_of(self, catalog: Catalog, logs: [Accesses]) -> Bool {
+  @rows.size == logs.size
+    and is_true_count(@failing, logs, @rows, true)
+    and is_true_count(@passing, logs, @rows, false)
+    and (@failing.b_between + @failing.no_c) * @passing.none_between
+      > @failing.none_between * (@passing.b_between + @passing.no_c)
+    and every at, log in logs { is_fair(@rows[at], catalog, log, @interruption) }
+    and is_example(@failing_example, catalog, logs, @rows, true)
+    and is_example(@passing_example, catalog, logs, @rows, false)
+}
+
+spec fn is_true_count(counts: Tally, logs: [Accesses], rows: [Row], has_failed: Bool) -> Bool {
+  rows.size == logs.size and every row: Row {
+    counts.of(row) == range_list(0, logs.size)
+      .count(at => logs[at].run.has_failed() == has_failed and rows[at] == row)
+  }
+}
+
+// Nothing orders B with A or with C. With no C, the last event of A's thread stands in for it.
+pub spec fn is_unforced(catalog: Catalog, run: Run, triple: Triple) -> Bool {
+  are_unordered(run, triple.a, triple.b) and match triple.c {
+    some(c) => are_unordered(run, triple.b, c)
+    none => if run.last_of_thread(catalog, triple.a) returns last {
+      are_unordered(run, triple.b, last)
+    }
+  }
+}
+
+spec fn are_unordered(run: Run, one: Size, other: Size) -> Bool {
+  order = run.history.order
+  max(one, other) < order.event_count()
+    and not order.forces(one, other)
+    and not order.forces(other, one)
+}
+
+spec fn comes_between(triple: Triple) -> Bool {
+  if triple.c is some(c) { triple.a < triple.b < c } else { triple.a < triple.b }
+}
+
+// A failing run is only blamed on an unforced B that came between, and a passing run on no lack of
+// C.
+spec fn is_fair(row: Row, catalog: Catalog, log: Accesses, interruption: Interruption) -> Bool {
+  if not log.run.has_failed() { return row is not :no_c }
+  row is :none_between | :silent or any triple: Triple {
+    log.holds(interruption, if row is :no_c { :without_c } else { :with_c }, triple)
+      and comes_between(triple)
+      and is_unforced(catalog, log.run, triple)
+  }
+}
+
+spec fn is_example(
+  example: Example,
+  catalog: Catalog,
+  logs: [Accesses],
+  rows: [Row],
+  has_failed: Bool,
+) -> Bool {
+  logs.get(example.run) is some(log)
+    and rows.get(example.run) is some(row)
+    and log.run.has_failed() == has_failed
+    and (if has_failed { row is :b_between | :no_c } else { row is :none_between })
+    and comes_between(example.triple) == has_failed
+    and is_unforced(catalog, log.run, example.triple)
+}
+
 fn Survey.tally(self, rows: [Row], has_failed: Bool) -> Tally {
+  require rows.size == @logs.size
+  claim is_true_count(result, @logs, rows, has_failed)
+
   var counts = Tally {}
   for at, log in @logs {
     if log.run.has_failed() != has_failed { continue }
@@ -101,6 +172,8 @@ fn Survey.tally(self, rows: [Row], has_failed: Bool) -> Tally {
 
 // A failing run can only be blamed for lacking C if the passing runs lead us to expect one.
 fn observe(catalog: Catalog, log: Accesses, interruption: Interruption, expects_c: Bool) -> Row {
+  claim is_fair(result, catalog, log, interruption)
+
   run = log.run
   is_interrupted = log.has_triple(interruption, :with_c, triple => triple.has_b_between())
   if not run.has_failed() {
@@ -131,16 +204,19 @@ fn is_race(catalog: Catalog, run: Run, triple: Triple) -> Bool {
   triple.has_b_between() and not is_forced(catalog, run, triple)
 }
 
-// With no C, the last event of A's thread stands in for it.
 fn is_forced(catalog: Catalog, run: Run, triple: Triple) -> Bool {
-  end = triple.c
-    else run.history.frontiers[catalog.series(run.history.events[triple.a].series).thread]
+  claim result == not is_unforced(catalog, run, triple)
+
+  end = triple.c else run.last_of_thread(catalog, triple.a)
   forces_either_way(run, triple.a, triple.b) or forces_either_way(run, triple.b, end)
 }
 
 // Of the runs that are in this row and favor the interruption, returns the unforced triple that has
 // the least to distract from it.
 fn Survey.clearest(self, interruption: Interruption, rows: [Row], row: Row) -> Example? {
+  require rows.size == @logs.size, row is not :silent
+  claim if result is some(example) { is_example(example, @catalog, @logs, rows, row.has_order) }
+
   ending: Ending = if row is :no_c { :without_c } else { :with_c }
   var best: Example? = none
   for at, log in @logs {

@@ -64,3 +64,8 @@ pub fn Run.frontier(self, catalog: Catalog, thread: ThreadId) -> Size? {
   while not @history.frontiers.has(next) { next = try catalog.creator(next) }
   @history.frontiers[next]
 }
+
+// Returns the last event of the thread that did this one.
+pub fn Run.last_of_thread(self, catalog: Catalog, event: Size) -> Size {
+  @history.frontiers[catalog.series(@history.events[event].series).thread]
+}
