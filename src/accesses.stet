@@ -46,6 +46,8 @@ pub type Accesses {
 }
 
 pub fn Accesses.new(catalog: Catalog, run: Run) -> Accesses {
+  claim identical(result.run, run)
+
   var accesses = Accesses { run }
   for _, track in run.history.tracks {
     access = access_at(catalog, run, track.events[0]) else continue
@@ -97,6 +99,26 @@ pub spec fn Accesses.holds(
           and any other in others { other.thread != gap.thread and other.events.has(triple.b) }
       }
     }
+}
+
+pub spec fn Accesses.lacks(self, interruption: Interruption) -> Bool {
+  every triple: Triple { not @holds(interruption, :with_c, triple) }
+}
+
+pub fn Accesses.has_any_triple(self, interruption: Interruption) -> Bool {
+  claim result or @lacks(interruption)
+
+  gaps = @gaps.get((interruption.label, interruption.a, interruption.c)) else return false
+  visits = @visits.get((interruption.label, interruption.b)) else return false
+  if gaps.size < visits.size {
+    gaps.any((object, own) => visits.get(object) is some(others) and has_two_threads(own, others))
+  } else {
+    visits.any((object, others) => gaps.get(object) is some(own) and has_two_threads(own, others))
+  }
+}
+
+fn has_two_threads(own: [Gap], others: [Visits]) -> Bool {
+  own.any(gap => others.any(other => other.thread != gap.thread))
 }
 
 // Offers triples to `test` until it accepts one. Two loops make far too many to offer them all, so

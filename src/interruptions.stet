@@ -19,6 +19,9 @@ pub type Survey {
 }
 
 pub fn Survey.new(catalog: Catalog, runs: [Run]) -> Survey {
+  claim identical(result.catalog, catalog) and result.logs.size == runs.size
+  claim every at, run in runs { identical(result.logs[at].run, run) }
+
   logs = runs.map(run => Accesses(catalog, run))
   var usual_sites = Map<(Str, Site), Site?>()
   for log in logs {
@@ -126,14 +129,20 @@ spec fn comes_between(triple: Triple) -> Bool {
   if triple.c is some(c) { triple.a < triple.b < c } else { triple.a < triple.b }
 }
 
-// A failing run is only blamed on an unforced B that came between, and a passing run on no lack of
-// C.
+// A run only counts in an interruption's favor through an unforced triple, or by passing with none.
 spec fn is_fair(row: Row, catalog: Catalog, log: Accesses, interruption: Interruption) -> Bool {
-  if not log.run.has_failed() { return row is not :no_c }
-  row is :none_between | :silent or any triple: Triple {
-    log.holds(interruption, if row is :no_c { :without_c } else { :with_c }, triple)
-      and comes_between(triple)
-      and is_unforced(catalog, log.run, triple)
+  ending: Ending = if row is :no_c { :without_c } else { :with_c }
+  match (log.run.has_failed(), row) {
+    (true, :b_between | :no_c) => any triple: Triple {
+      log.holds(interruption, ending, triple)
+        and comes_between(triple)
+        and is_unforced(catalog, log.run, triple)
+    }
+    (false, :none_between) => log.lacks(interruption) or any triple: Triple {
+      log.holds(interruption, ending, triple) and is_unforced(catalog, log.run, triple)
+    }
+    (false, :no_c) => false
+    else => true
   }
 }
 
@@ -182,7 +191,7 @@ fn observe(catalog: Catalog, log: Accesses, interruption: Interruption, expects_
       return :none_between
     }
 
-    return if log.has_triple(interruption, :with_c, _ => true) { :silent } else { :none_between }
+    return if log.has_any_triple(interruption) { :silent } else { :none_between }
   }
 
   if is_interrupted

@@ -7,6 +7,8 @@ import ./runs { Run }
 
 // Returns every interruption that qualifies, best first.
 pub fn rank_interruptions(catalog: Catalog, runs: [Run]) -> List<Evidence> {
+  claim every found in result { found.is_true_of(catalog, Survey(catalog, runs).logs) }
+
   survey = Survey(catalog, runs)
 
   // Only one that some failing run has can separate anything.
