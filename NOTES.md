@@ -1,14 +1,18 @@
 # Notes
 
 ## Open questions
-None.
+- **Should `--failure` look past a run's first failure?** The ticket for it says to rank what led up to
+  the matching `fail` line, and SPEC.md says that nothing after the first failure is offered as a cause
+  (rule 3). They clash when a run has events between the two lines. Rule 3 is kept: such a run counts as
+  failing, and its timeline names the matching line, but its events end at its first failure.
 
 ## Rules that must always hold
 1. Renumbering my threads, objects or messages never changes the findings of logs that are accepted,
    even when freed addresses are reused. README.md gives the limit for an address that has had a `new`.
 2. Events that a run forces into order, by thread creation, a join or a message, directly or through
    a chain, are never offered to me as evidence of a race.
-3. Nothing that happened after a run's first failure is offered as its cause.
+3. Nothing that happened after a run's first failure is offered as its cause, even if `--failure`
+   picks a later one.
 4. The counts are true: each run is counted once, and every counterexample is owned up to.
 5. Each two places in my code are ranked by their best ordering, and no better one is missed.
 6. A damaged or unfinished log is never given a verdict that its run didn't have, apart from the
@@ -17,6 +21,10 @@ None.
 8. An interruption is counted the same whichever threads play its parts, on whichever turn of a loop.
 9. A forced triple never counts in an interruption's favor, and is never a timeline's A, B and C.
 10. Every interruption that qualifies is ranked, with true counts.
+11. Apart from the `Left out` line, a report is the same as if I had never given the logs that
+    `--failure` left out. That includes the order of ties.
+12. Each run is counted once, as failing, passing or left out, and a run that failed is never counted
+    as passing.
 
 ## Other rules
 - One bad log stops the report, and every bad log is named, with its first bad line.
@@ -52,3 +60,8 @@ None.
   side. If C hadn't happened, it shows just that for A and B, however far A's thread got.
 - An interruption on objects whose `new` has no NAME shows their place in parentheses: `(main.c:2)`.
 - Separation is rounded down, so 100.0% means that there's no exception.
+- The message that `--failure` searches is as a timeline gives it: without the word `fail` or the
+  spaces at either end, and with U+FFFD for bytes that aren't UTF-8.
+- With `--failure`, a log that spawns a thread called `fail` after its first failure is refused if its
+  first matching line may be an event of that thread. Otherwise a thread's number could decide whether
+  a run is kept (rule 1).
