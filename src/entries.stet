@@ -55,13 +55,17 @@ pub fn parse(line: [u8]) -> Entry {
   if trimmed.is_empty() { return :blank }
   if trimmed.starts_with("#") { return :comment }
   if trimmed == "pass".bytes { return :passed }
-
-  // A dying program may print anything, and that mustn't cost us its run.
-  if trimmed.words().first() == "fail".bytes {
-    return :failed(trimmed["fail".size..].trim().utf8_lossy())
-  }
-
+  if failure_message(line) is some(message) { return :failed(message) }
   :step(parse_step(line))
+}
+
+// A dying program may print anything, and that mustn't cost us its run.
+pub fn failure_message(line: [u8]) -> Text? {
+  claim (result is not none) == says_fail(line)
+
+  trimmed = line.trim()
+  if trimmed.words().first() != "fail".bytes { return none }
+  trimmed["fail".size..].trim().utf8_lossy()
 }
 
 pub fn reads_as_event(line: [u8]) -> Bool {

@@ -32,7 +32,7 @@ type Rebuilder {
   undeclared_counts: Map<(ThreadId, Action, PlaceId), Int> = Map(),
 }
 
-const byte_order_mark: [u8] = [0xef, 0xbb, 0xbf]
+pub const byte_order_mark: [u8] = [0xef, 0xbb, 0xbf]
 
 pub spec fn lines_of(log: [u8]) -> [[u8]] {
   (log.strip_prefix(byte_order_mark) else log).parts('\n')

@@ -1,0 +1,55 @@
+import ./helpers { log }
+
+fn outcome_of(bytes: [u8], text: Str) -> Text {
+  var known = Catalog()
+  kept = rebuild_if_kept(edit known, "a", bytes, text) catch e {
+    return "refused at {e.line else 0}"
+  }
+
+  run = kept else return "left out"
+  if run.verdict is :failed(message) { "{run.verdict_line}: {message}" } else { "passed" }
+}
+
+fn outcome(short: Str, text: Str) -> Text { outcome_of(log(short), text) }
+
+test "a message matches if it contains the text exactly" {
+  short = "1 read x; fail error: no db (x.y)"
+  expect outcome(short, each("no db", "o d", " ", "(x.y)", "error: no db (x.y)"))
+    == "2: error: no db (x.y)"
+  expect outcome(short, each("No db", "no  db", "no.db", ".*", "(x.y)!")) == "left out"
+}
+
+test "only a failure's message is searched" {
+  expect outcome("1 read x; fail no db", each("fail", "l no", " no", "read")) == "left out"
+  expect outcome("fail; # fail db; failed db; 1 read db; fail d; fail b", "db") == "left out"
+  expect outcome("# fail db; 1 read db; pass", "db") == "passed"
+}
+
+test "the first matching line is the verdict, wherever it is" {
+  expect outcome("pass; fail a; nonsense; fail b 1; pass; fail b 2", "b") == "4: b 1"
+  expect outcome(each("pass; fail a", "fail a; pass"), "b") == "left out"
+}
+
+test "odd bytes don't hide a match" {
+  expect outcome_of("\u{feff}fail né", "é") == "1: né"
+  expect outcome_of(concat(["fail\r\n", [0xff], "\r\n \tfail\tb", [0xff], " \r\n"]), "b")
+    == "3: b\u{fffd}"
+}
+
+test "a run's events end at its first failure, even if a later one matches" {
+  var known = Catalog()
+  kept = rebuild_if_kept(edit known, "a", log("1 read x; fail a; 1 write x; fail b"), "b")
+  expect kept is some(run) and run.verdict_line == 4 and run.history.events.size == 1
+  expect known.series_ids().size == 1
+}
+
+test "a run that's left out adds nothing to the catalog" {
+  var known = Catalog()
+  expect rebuild_if_kept(edit known, "a", log("1 read x; fail a"), "b") is none
+  expect known.series_ids().is_empty()
+}
+
+test "a bad log is refused, whatever its message" {
+  expect outcome("1 read x; 2 read x; {each("fail a", "fail b", "pass")}", "b") == "refused at 2"
+  expect outcome("1 read x", "b") == "refused at 0"
+}
