@@ -3,6 +3,7 @@ import cli
 import io
 import system
 import ./catalog { Catalog }
+import ./failures { rebuild_if_kept }
 import ./ranking { rank }
 import ./rebuild { rebuild }
 import ./report { Count, Limits, report }
@@ -17,13 +18,20 @@ data Options {
   top: Count = 5,              // how many orderings to show
   counterexamples: Count = 3,  // how many runs of each kind to name
   between: Bool,               // also rank accesses that come between two of another thread's
+  failure: FailureText?,       // explain only the failures whose message contains this text
 }
 
-Options is cli.Cli { logs as "LOG", top as "-n --top" }
+Options is cli.Cli {
+  logs as "LOG", top as "-n --top", failure as "--failure TEXT"
+}
 
 type Logs = List<cli.File> where it.size > 0
+type FailureText = Text where not it.is_empty(), "can't be empty"
 
 data LogFile { name: Text, path: Path, stat: io.Stat }
+
+// `left_out` counts the runs that failed in another way than --failure asks for.
+data Selection { runs: List<Run>, left_out: Int }
 
 // The logs were read, but can't be compared.
 data Unusable { problems: List<Text> }
@@ -59,39 +67,47 @@ fn find_logs(operands: [cli.File]) -> List<LogFile> {
 }
 
 // Leaving a bad log out would skew the counts, so this reports them all and goes no further.
-fn read_runs(edit known: Catalog, files: [LogFile]) -> List<Run> {
-  claim if succeeds { rebuild never failed and result.size == files.size }
+fn read_runs(edit known: Catalog, files: [LogFile], failure: FailureText?) -> Selection {
+  claim if succeeds {
+    rebuild never failed and result.runs.size + result.left_out == files.size
+  }
 
-  var runs = List<Run>(), problems = List<Text>()
+  claim if succeeds and failure is none { result.left_out == 0 }
+
+  var runs = List<Run>(), left_out = 0, problems = List<Text>()
   for file in files {
     log = io.read(file.path)
-    run = rebuild(edit known, file.name, log) catch bad {
+    kept: Run? = match failure {
+      some(text) => rebuild_if_kept(edit known, file.name, log, text)
+      none => rebuild(edit known, file.name, log)
+    } catch bad {
       location: Text = if bad.line is some(line) { "{file.name}:{line}" } else { file.name }
       problems.push("{location}: {bad.message}")
       continue
     }
 
-    runs.push(run)
+    if take kept is some(run) { runs.push(run) } else { left_out += 1 }
   }
 
   if not problems.is_empty() { fail Unusable { problems } }
-  runs
+  Selection { runs, left_out }
 }
 
 fn analyze(options: Options) -> Text {
   var known = Catalog()
-  runs = read_runs(edit known, find_logs(options.logs))
+  Selection { runs, left_out } = read_runs(edit known, find_logs(options.logs), options.failure)
   if runs.all(run => run.has_failed()) {
     fail Unusable { problems: ["every run failed, so there's nothing to compare"] }
   }
 
   if not runs.any(run => run.has_failed()) {
+    if left_out > 0 { fail Unusable { problems: ["no failure matches"] } }
     fail Unusable { problems: ["every run passed, so there's nothing to compare"] }
   }
 
   limits = Limits { findings: options.top, counterexamples: options.counterexamples }
   between = if options.between { rank_interruptions(known, runs) } else { [] }
-  report(known, runs, rank(known, runs), limits, between)
+  report(known, runs, rank(known, runs), limits, between, left_out)
 }
 
 fn main() -> u8 {

@@ -1040,3 +1040,235 @@ test "interruptions that tie go in byte order" with scenarios {
          It passed on line 9.
     """)
 }
+
+const cfg_and_db = """
+  1 new 7 cfg @ main.c:1
+  1 new 8 db @ main.c:2
+  1 spawn 2 loader @ main.c:3
+  1 spawn 3 opener @ main.c:4
+  """
+
+const load_cfg = "2 write 7 @ load.c:5"
+const open_db = "3 write 8 @ open.c:5"
+const read_cfg = "1 read 7 @ main.c:6"
+const read_db = "1 read 8 @ main.c:7"
+
+const two_failures: Files = [
+  ("a.log", "{cfg_and_db}; {open_db}; {read_cfg}; fail no cfg at start"),
+  ("b.log", "{cfg_and_db}; {load_cfg}; {read_cfg}; {read_db}; fail no db"),
+  ("c.log", "{cfg_and_db}; {load_cfg}; {read_cfg}; {read_db}; fail error: no db (x.y)"),
+  ("d.log", "{cfg_and_db}; {load_cfg}; {open_db}; {read_cfg}; {read_db}; pass"),
+]
+
+test "--failure leaves out the runs that failed in another way" with scenarios {
+  expect_report_with("--failure cfg", two_failures, """
+    2 runs: 1 failing, 1 passing.
+    Left out 2 runs that failed in another way.
+    1 suspect ordering.
+
+    1. A with no earlier B: separation 100.0%
+       A: main reads cfg at main.c:6
+       B: main/loader writes cfg at load.c:5
+
+                    failing  passing
+       A, and no B        1        0
+       B, then A          0        1
+
+       No counterexamples.
+
+       Failing run a.log:
+            line  thread  event               place
+               3  main    starts main/loader  main.c:3
+               4  main    starts main/opener  main.c:4
+         A     6  main    reads cfg           main.c:6
+         It failed on line 7: no cfg at start
+         B had not happened by then.
+
+       Passing run d.log:
+            line  thread       event               place
+               4  main         starts main/opener  main.c:4
+         B     5  main/loader  writes cfg          load.c:5
+         A     7  main         reads cfg           main.c:6
+               8  main         reads db            main.c:7
+         It passed on line 9.
+    """)
+}
+
+test "--failure finds its text anywhere in a message" with scenarios {
+  expect_report_with("--failure 'no db'", two_failures, """
+    3 runs: 2 failing, 1 passing.
+    Left out 1 run that failed in another way.
+    1 suspect ordering.
+
+    1. A with no earlier B: separation 100.0%
+       A: main reads db at main.c:7
+       B: main/opener writes db at open.c:5
+
+                    failing  passing
+       A, and no B        2        0
+       B, then A          0        1
+
+       No counterexamples.
+
+       Failing run b.log:
+            line  thread  event               place
+               4  main    starts main/opener  main.c:4
+               6  main    reads cfg           main.c:6
+         A     7  main    reads db            main.c:7
+         It failed on line 8: no db
+         B had not happened by then.
+
+       Passing run d.log:
+            line  thread       event      place
+         B     6  main/opener  writes db  open.c:5
+               7  main         reads cfg  main.c:6
+         A     8  main         reads db   main.c:7
+         It passed on line 9.
+    """)
+}
+
+test "a timeline ends with the first failure that matches" with scenarios {
+  checks = "fail port is 0; fail no cfg: host is empty; fail no cfg: user is empty"
+  logs: Files = [("a.log", "{cfg_and_db}; {open_db}; {read_cfg}; {checks}"), two_failures[3]]
+  expect_report_with("--failure 'no cfg'", logs, """
+    2 runs: 1 failing, 1 passing.
+    1 suspect ordering.
+
+    1. A with no earlier B: separation 100.0%
+       A: main reads cfg at main.c:6
+       B: main/loader writes cfg at load.c:5
+
+                    failing  passing
+       A, and no B        1        0
+       B, then A          0        1
+
+       No counterexamples.
+
+       Failing run a.log:
+            line  thread  event               place
+               3  main    starts main/loader  main.c:3
+               4  main    starts main/opener  main.c:4
+         A     6  main    reads cfg           main.c:6
+         It failed on line 8: no cfg: host is empty
+         B had not happened by then.
+
+       Passing run d.log:
+            line  thread       event               place
+               4  main         starts main/opener  main.c:4
+         B     5  main/loader  writes cfg          load.c:5
+         A     7  main         reads cfg           main.c:6
+               8  main         reads db            main.c:7
+         It passed on line 9.
+    """)
+}
+
+test "--failure isn't a pattern, and works with the other options" with scenarios {
+  start = "1 new 9 balance @ main.c:1; 1 spawn 2 worker @ main.c:2; 1 spawn 3 worker @ main.c:2"
+  (read_2, write_2) = ("2 read 9 @ bank.c:14", "2 write 9 @ bank.c:15")
+  (read_3, write_3) = ("3 read 9 @ bank.c:14", "3 write 9 @ bank.c:15")
+  wrong = "fail total 1.5 is wrong"
+  logs: Files = [
+    ("a.log", "{start}; {read_2}; {read_3}; {write_3}; {write_2}; {wrong}"),
+    ("b.log", "{start}; {read_3}; {read_2}; {write_2}; {write_3}; {wrong}"),
+    ("c.log", "{start}; {read_2}; {write_2}; fail timeout after 125 s"),
+    ("d.log", "{start}; {read_2}; {write_2}; {read_3}; {write_3}; pass; fail"),
+    ("e.log", "{start}; {read_2}; {write_2}; {read_3}; {write_3}; pass"),
+    ("f.log", "{start}; {read_3}; {write_3}; {read_2}; {write_2}; # {wrong}; pass"),
+  ]
+
+  expect_report_with("--between --failure 1.5 --top 1", logs, """
+    4 runs: 2 failing, 2 passing.
+    Left out 2 runs that failed in another way.
+    2 suspect orderings, of which this shows 1.
+
+    1. B between A and C: separation 100.0%
+       A: a thread reads balance at bank.c:14
+       B: another thread writes it at bank.c:15
+       C: A's thread writes it at bank.c:15
+
+                     failing  passing
+       A, B, then C        2        0
+       no B between        0        2
+
+       No counterexamples.
+
+       Failing run a.log:
+            line  thread         event           place
+         A     4  main/worker    reads balance   bank.c:14
+               5  main/worker#2  reads balance   bank.c:14
+         B     6  main/worker#2  writes balance  bank.c:15
+         C     7  main/worker    writes balance  bank.c:15
+         It failed on line 8: total 1.5 is wrong
+
+       Passing run e.log:
+            line  thread         event           place
+               4  main/worker    reads balance   bank.c:14
+         B     5  main/worker    writes balance  bank.c:15
+         A     6  main/worker#2  reads balance   bank.c:14
+         C     7  main/worker#2  writes balance  bank.c:15
+         It passed on line 8.
+    """)
+}
+
+test "a run that's left out doesn't settle a tie" with scenarios {
+  logs: Files = [
+    ("a.log", "{cfg_and_db}; {read_db}; {open_db}; fail disk full"),
+    ("b.log", "{cfg_and_db}; {read_cfg}; {read_db}; {load_cfg}; {open_db}; fail not ready"),
+    ("c.log", "{cfg_and_db}; {load_cfg}; {open_db}; {read_cfg}; {read_db}; pass"),
+  ]
+
+  expect_report_with("--failure 'not ready' --top 1", logs, """
+    2 runs: 1 failing, 1 passing.
+    Left out 1 run that failed in another way.
+    2 suspect orderings, of which this shows 1.
+
+    1. A with no earlier B: separation 100.0%
+       A: main reads cfg at main.c:6
+       B: main/loader writes cfg at load.c:5
+
+                  failing  passing
+       A, then B        1        0
+       B, then A        0        1
+
+       No counterexamples.
+
+       Failing run b.log:
+            line  thread       event               place
+               4  main         starts main/opener  main.c:4
+         A     5  main         reads cfg           main.c:6
+               6  main         reads db            main.c:7
+         B     7  main/loader  writes cfg          load.c:5
+         It failed on line 9: not ready
+
+       Passing run c.log:
+            line  thread       event               place
+               4  main         starts main/opener  main.c:4
+         B     5  main/loader  writes cfg          load.c:5
+         A     7  main         reads cfg           main.c:6
+               8  main         reads db            main.c:7
+         It passed on line 9.
+    """)
+}
+
+test "there's no report if no failure matches" with scenarios {
+  expect_result(two_failures, refused(1, "no failure matches"), "--failure 'No db' ")
+}
+
+test "an empty --failure is a wrong option" with scenarios {
+  expect_result(two_failures, refused(2, "--failure: can't be empty (see --help)"), "--failure '' ")
+}
+
+test "a bad log stops the report, even if it would be left out" with scenarios {
+  logs = two_failures + [("e.log", "{cfg_and_db}; 4 read 7 @ main.c:6; fail disk full")]
+  problem = "no earlier line spawns this thread, so it can't be matched with other runs"
+  expect_result(logs, refused(1, "e.log:5: {problem}"), "--failure cfg ")
+}
+
+test "it takes both kinds of run, whichever failures match" with scenarios {
+  (logs, verdict) = each((copy two_failures[..3], "failed"), (copy two_failures[3..], "passed"))
+  expect_result(
+    logs,
+    refused(1, "every run {verdict}, so there's nothing to compare"),
+    "--failure {each("no", "cfg", "disk")} ",
+  )
+}

@@ -29,6 +29,7 @@ pub fn report(
   orderings: [Evidence],
   limits: Limits,
   between: [interruptions.Evidence] = [],
+  left_out: Int = 0,
 ) -> Text {
   // The sort is stable, so orderings come first in a tie.
   var findings = List<Finding>()
@@ -38,6 +39,10 @@ pub fn report(
 
   failing = runs.count(run => run.has_failed())
   var text = "{runs.size.with_noun("run")}: {failing.with_commas()} failing, {(runs.size - failing).with_commas()} passing.\n"
+  if left_out > 0 {
+    text.add("Left out {left_out.with_noun("run")} that failed in another way.\n")
+  }
+
   if findings.is_empty() {
     return text + "No order of two racing events goes with the failures.\n"
   }

@@ -53,6 +53,17 @@ test "it says so when nothing separates the runs" {
     == "2 runs: 1 failing, 1 passing.\nNo order of two racing events goes with the failures.\n"
 }
 
+test "the runs that are left out are counted, even with no findings" {
+  study = study_of(["pass", "fail"])
+  limits = Limits { findings: 1, counterexamples: 1 }
+  expect report(study.catalog, study.runs, [], limits, left_out: 1200) == """
+    2 runs: 1 failing, 1 passing.
+    Left out 1,200 runs that failed in another way.
+    No order of two racing events goes with the failures.
+
+    """
+}
+
 test "separation is rounded down, at both ends" {
   expect report_on(List.filled(2000, "{good}; pass") + ["{bad}; pass", "{bad}; fail"])
     .contains("separation 99.9%")
