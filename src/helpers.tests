@@ -20,3 +20,11 @@ pub fn study_of(shorts: [Text]) -> Study {
   for index, short in shorts { rebuilt.push(rebuild(edit known, "{index}.log", log(short))) }
   Study { catalog: known, runs: rebuilt }
 }
+
+// The model's reports don't line up their columns.
+pub fn unpadded(text: Str) -> Text {
+  text.lines()
+    .filter(line => not line.is_blank())
+    .map(line => line.words().list().join(" "))
+    .join("\n")
+}

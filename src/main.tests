@@ -1,6 +1,8 @@
 // These tests run the real main on a simulated machine.
 import server/scenarios { CommandResult, run_command, start_command }
-import ./helpers { log }
+import ./helpers { log, unpadded }
+import ./programs { log_of, traces_for }
+import ./report_model { expected_report }
 
 fn with_logs(scene: fn()) {
   files: List<(Text, Text)> = [
@@ -1271,4 +1273,35 @@ test "it takes both kinds of run, whichever failures match" with scenarios {
     refused(1, "every run {verdict}, so there's nothing to compare"),
     "--failure {each("no", "cfg", "disk")} ",
   )
+}
+
+// The model sees neither the runs that are left out, nor anything after a run's first failure.
+test "the report on one failure agrees with the model's on just the runs that are kept" (
+  seed: u64,
+  between: Bool,
+) with scenarios {
+  traces = traces_for(seed, is_busy: between)
+  aftermath = log_of(traces[1], seed) + "fail no db\n"
+  var logs = Files()
+  for index, trace in traces {
+    ending = if trace.has_failed { "{aftermath}fail no cfg yet\nfail no cfg\n" } else { "" }
+    logs.push(("{index}.log", log_of(trace, seed) + ending))
+
+    // This one is read first, and has the same program's events in another order.
+    other = traces[traces.size - 1 - index]
+    logs.push(("{index}-other.log", log_of(other, seed) + "fail no db\n# fail no cfg\n"))
+  }
+
+  var expected = expected_report(traces, 1000, 2, between).lines().map(line => {
+    first = line.strip_prefix("It failed on line ")?.trim_suffix(".").to_int() else return copy line
+    "It failed on line {first + aftermath.lines().size + 1}: no cfg yet"
+  })
+
+  expected.insert(1, "Left out {traces.size} runs that failed in another way.")
+  options = "--top 1000 --counterexamples 2 {if between { "--between" } else { "" }}"
+  scenarios.run(main, autostart: false, files: logs.map(file => (file.0[..], file.1.bytes)), () => {
+    result = run_command("--failure cfg {options} {logs.map(file => file.0).join(" ")}")
+    expect result.exit_code == 0
+    expect unpadded(result.stdout) == unpadded(expected.join("\n"))
+  })
 }

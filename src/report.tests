@@ -1,4 +1,4 @@
-import ./helpers { study_of }
+import ./helpers { study_of, unpadded }
 import ./programs { log_of, plain_log_of, renumbered_log_of, traces_for }
 import ./ranking
 import ./rebuild { BadLog, rebuild }
@@ -127,13 +127,6 @@ test "the whole report with interruptions agrees with the model" (
 
   expect unpadded(full_report(logs, limits, between: true))
     == unpadded(expected_report(traces, limits.findings, counterexamples, between: true))
-}
-
-fn unpadded(text: Str) -> Text {
-  text.lines()
-    .filter(line => not line.is_blank())
-    .map(line => line.words().list().join(" "))
-    .join("\n")
 }
 
 test "the model's reports have every kind of line" {
