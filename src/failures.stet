@@ -1,7 +1,7 @@
 // Picks out the runs that failed in one way, for --failure.
 import ./catalog { Catalog }
-import ./entries { failure_message }
-import ./rebuild { byte_order_mark, rebuild }
+import ./entries { failure_message, parse_step, reads_as_event }
+import ./rebuild { BadLog, Impossible, byte_order_mark, rebuild }
 import ./runs { Run }
 
 // Rebuilds a run that passed, or that has a failure whose message contains `text`, and returns none
@@ -19,10 +19,21 @@ pub fn rebuild_if_kept(edit catalog: Catalog, name: Str, log: [u8], text: Str) -
   }
 
   run = rebuild(edit catalog, name, log)
+
+  // `rebuild` only refuses a thread called fail up to the first failure.
+  if reads_as_event(lines[chosen]) and lines[..chosen].find_where(spawns_fail) is some(at) {
+    fail BadLog { line: at + 1, message: Impossible.called_fail.message }
+  }
+
   message = failure_message(lines[chosen]) else panic("only a failure matches")
   Run { ..run, verdict: :failed(message), verdict_line: chosen + 1 }
 }
 
 fn is_match(line: [u8], text: Str) -> Bool {
   failure_message(line) is some(message) and message.contains(text)
+}
+
+fn spawns_fail(line: [u8]) -> Bool {
+  step = parse_step(line) catch _ { return false }
+  step.action is :spawn and step.target == "fail"
 }

@@ -6,14 +6,14 @@ import ./runs { Event, History, Run, Track, Verdict }
 
 pub data BadLog { line: Int?, message: Text }
 
-table Impossible  | message: Str {
-  called_fail     | "a thread can't be called fail, since its events would read as failures"
-  unclear_fail    | "this reads both as a failure and as an event of a thread called fail, so reword it"
-  unclear_verdict | "this line has no end, and a thread's number begins with it, so the log may be cut short"
-  unclear_comment | "no earlier line spawns this thread. If a comment here or above reads as an event, reword it"
-  lock_is_held    | "another thread still holds this lock"
-  lock_not_held   | "this thread doesn't hold the lock"
-  unclear_reuse   | "this object was freed and had no new, so its number may have been reused. Log a new for each object that gets this number"
+pub table Impossible | message: Str {
+  called_fail        | "a thread can't be called fail, since its events would read as failures"
+  unclear_fail       | "this reads both as a failure and as an event of a thread called fail, so reword it"
+  unclear_verdict    | "this line has no end, and a thread's number begins with it, so the log may be cut short"
+  unclear_comment    | "no earlier line spawns this thread. If a comment here or above reads as an event, reword it"
+  lock_is_held       | "another thread still holds this lock"
+  lock_not_held      | "this thread doesn't hold the lock"
+  unclear_reuse      | "this object was freed and had no new, so its number may have been reused. Log a new for each object that gets this number"
 }
 
 // `holds` has the holder once for each time that it has taken the lock, since locks may nest.
