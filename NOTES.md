@@ -4,7 +4,8 @@
 - **Should `--failure` look past a run's first failure?** The ticket for it says to rank what led up to
   the matching `fail` line, and SPEC.md says that nothing after the first failure is offered as a cause
   (rule 3). They clash when a run has events between the two lines. Rule 3 is kept: such a run counts as
-  failing, and its timeline names the matching line, but its events end at its first failure.
+  failing, and its timeline names the matching line, but its events end at its first failure. A line on
+  standard error counts those runs.
 
 ## Rules that must always hold
 1. Renumbering my threads, objects or messages never changes the findings of logs that are accepted,

@@ -26,7 +26,11 @@ pub fn rebuild_if_kept(edit catalog: Catalog, name: Str, log: [u8], text: Str) -
   }
 
   message = failure_message(lines[chosen]) else panic("only a failure matches")
-  Run { ..run, verdict: :failed(message), verdict_line: chosen + 1 }
+  has_gap = lines[run.verdict_line - 1..chosen].any(line => {
+    failure_message(line) is none and reads_as_event(line)
+  })
+
+  Run { ..run, verdict: :failed(message), verdict_line: chosen + 1, has_gap }
 }
 
 fn is_match(line: [u8], text: Str) -> Bool {

@@ -93,6 +93,14 @@ fn read_runs(edit known: Catalog, files: [LogFile], failure: FailureText?) -> Se
   Selection { runs, left_out }
 }
 
+// Without this, a report would seem to cover all that led up to the failure that it names.
+fn warn_of_gaps(runs: [Run]) {
+  count = runs.count(run => run.has_gap)
+  if count == 0 { return }
+  warning = "in {count.with_noun("run")}, the events between the first failure and the matching one count as not having happened"
+  Log.line("breaks-it: {system.unquoted_line(warning)}")
+}
+
 fn analyze(options: Options) -> Text {
   var known = Catalog()
   Selection { runs, left_out } = read_runs(edit known, find_logs(options.logs), options.failure)
@@ -105,6 +113,7 @@ fn analyze(options: Options) -> Text {
     fail Unusable { problems: ["every run passed, so there's nothing to compare"] }
   }
 
+  warn_of_gaps(runs)
   limits = Limits { findings: options.top, counterexamples: options.counterexamples }
   between = if options.between { rank_interruptions(known, runs) } else { [] }
   report(known, runs, rank(known, runs), limits, between, left_out)

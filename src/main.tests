@@ -1275,6 +1275,18 @@ test "it takes both kinds of run, whichever failures match" with scenarios {
   )
 }
 
+test "nothing after the first failure is blamed for a later one, and it says so" with scenarios {
+  start = "{cfg_and_db}; {load_cfg}; {read_cfg}"
+  logs: Files = [("a.log", "{start}; fail port is 0; {read_db}; fail no db"), two_failures[3]]
+  expected = CommandResult {
+    exit_code: 0,
+    stdout: "2 runs: 1 failing, 1 passing.\nNo order of two racing events goes with the failures.\n",
+    stderr: "breaks-it: in 1 run, the events between the first failure and the matching one count as not having happened\n",
+  }
+
+  expect_result(logs, expected, "--failure db ")
+}
+
 // The model sees neither the runs that are left out, nor anything after a run's first failure.
 test "the report on one failure agrees with the model's on just the runs that are kept" (
   seed: u64,

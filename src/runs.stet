@@ -27,7 +27,14 @@ pub data History {
   nths: Map<(ThreadId, Action, PlaceId, Size), Int> = Map(),
 }
 
-pub data Run { name: Text, verdict: Verdict, verdict_line: Int, history: History }
+pub data Run {
+  name: Text,
+  verdict: Verdict,
+  verdict_line: Int,
+  history: History,
+  // Whether --failure made a later failure the verdict, and events come between that and the first.
+  has_gap: Bool = false,
+}
 
 pub fn Run.has_failed(self) -> Bool { @verdict is :failed(_) }
 
