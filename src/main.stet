@@ -69,7 +69,9 @@ fn find_logs(operands: [cli.File]) -> List<LogFile> {
 // Leaving a bad log out would skew the counts, so this reports them all and goes no further.
 fn read_runs(edit known: Catalog, files: [LogFile], failure: FailureText?) -> Selection {
   claim if succeeds {
-    rebuild never failed and result.runs.size + result.left_out == files.size
+    rebuild never failed
+      and rebuild_if_kept never failed
+      and result.runs.size + result.left_out == files.size
   }
 
   claim if succeeds and failure is none { result.left_out == 0 }
