@@ -17,7 +17,7 @@ pub fn rebuild_if_kept(edit catalog: Catalog, name: Str, log: [u8], text: Str) -
   spec first_match = all_lines.find_where(line => says_fail_with(line, text))
 
   // A log that's refused without --failure is still refused.
-  claim if succeeds { rebuild returned _ and rebuild never failed }
+  claim if succeeds { rebuild(_, name, log) returned _ and rebuild never failed }
 
   // Just the runs that failed with no match are left out, and nothing is learned from them.
   claim if succeeds {
@@ -42,7 +42,7 @@ pub fn rebuild_if_kept(edit catalog: Catalog, name: Str, log: [u8], text: Str) -
 
   // Its events and their order are what they'd be without --failure.
   claim if succeeds and result is some(kept) {
-    last rebuild returned plain and identical(kept.history, plain.history)
+    last rebuild(_, name, log) returned plain and identical(kept.history, plain.history)
   }
 
   // Whichever failure matches, the run has no event from after its first.
