@@ -75,3 +75,60 @@ Only the first comes with a warning.
 - **`--failure A --failure B` uses just B,** though a user may well expect both.
 - **Identical logs that are hard links to one file count as one run,** as they would after a tool has
   merged duplicate files.
+
+## 2027-01-09, second review, of 85dacdb
+I looked where the review above didn't. The code is the same, so its bugs are still open. I found no
+wrong count or panic, and one more kind of input that takes minutes. The first gap below matters at
+least as much as that bug.
+
+**Tried**
+- Logs from a real pthreads program, with tasks pinned to workers and with a pool.
+- 140,000 sets of small random logs, with `--between`, and half with `--failure`. They reuse the numbers
+  of live threads and held locks, and have clashing NAMEs, verdicts in mid-log and damaged bytes. None
+  panicked, and all 74,000 findings had rows that add up, the separation that their rows give, and
+  their place in order. I didn't compare these with a model.
+- Large logs: 50,000 runs, a fork-join tree of 8,000 threads, producers and consumers, a backlog of
+  500,000 messages, long time slices, and 50,000 locks held at once. Each took under 10 s. Up to 5,000
+  threads on one object took under a minute.
+- 20,000 bad logs with a slow reader of standard error, a slow pipe, a long path, dangling links, and a
+  report that's saved among the logs or piped back in.
+
+### Bug
+1. **A lock that's taken at many places takes minutes, with no option given.** A logger's or an
+   interpreter's global lock is like that.
+   - Input: 300 runs, of which every tenth fails. Each begins with `0 new m big @ m.c:1`, and
+     `0 spawn W w @ m.c:3` for 16 workers. Then 5,000 times, a random worker does `W lock m @ w.c:2K` and
+     `W unlock m @ w.c:2K+1`, for a random one of 100 values of K. That's 3 million events.
+   - Right: seconds. With one value of K, as many events take 1 s, and README.md gives 5 s for
+     33 million. It warns of hundreds of threads on one object, but of many places only with `--between`.
+   - Seen: 102 s, alone on 4 cores. With 50 places it's 42 s, and with 200 it's 266 s. If each worker
+     goes through the 100 places in order, three times, it's 48 s.
+
+### For the owner to decide
+I saw each of these. They follow the written rules, but could mislead a user.
+
+- **A thread pool buries the real race.** 8 workers take 40 tasks from a queue. One task writes cfg, one
+  reads it, and the rest bump a counter. A run fails exactly when the read comes first. In two batches of
+  300 real runs, that race came last of four, at 2.7% and 4.6%, behind the counter at 21% and 33%. With
+  each task pinned to a worker, it's first, at 100%. `--between` doesn't help. Events only correspond on
+  the same thread, but README.md's Limits don't mention pools, and there's no warning.
+- **A thread that's started by whichever thread comes first gives a false finding.** `a` spawns `loader`
+  in the passing run, and `b` does in the failing one. In both, it writes cfg and then main reads it. The
+  report blames the read at 100%, says `B had not happened by then.`, and doesn't show the write.
+- **A shared getter and setter hide one object's race behind another's.** `stats` and `cfg` are both
+  written at `set:1` and read at `get:1`, and both reads come too early in the run with `fail no cfg`.
+  The only finding is on `stats`, whatever `--top` is. Should objects of different NAMEs be ranked apart?
+- **Condition variables don't quite fit as messages,** though NOTES.md says that they can be logged so.
+  A signal that nobody waited for stays in the queue. In `0 send cv`, `1 write x`, `1 send cv`,
+  `2 recv cv`, `2 read x`, the receive is shown as `sent by main`, so the write and the read count as
+  unforced. Against a failing run with no write, they're a 100% race. A broadcast that's logged as one
+  `send` is refused. README.md doesn't say how to log either.
+- **"B had not happened by then" is also said when B never could have.** If B's thread skipped B and was
+  joined before A, the finding is still 100%, and the timeline leaves out the join.
+- **Two events on one line are accepted,** as when two threads print at once. In
+  `1 write x @ w:12 read y @ r:0`, all after the first `@` is the place. The write no longer matches the
+  other runs', which gave a false finding at 100%. README.md names only a `fail` that's lost this way.
+- **A timer that spawns its successor makes timelines unreadable.** After 1,000 turns, a thread's name
+  has 1,000 parts, and the rows are padded to 6,000 columns.
+- **A link in a folder is refused even if it leads back in,** as `f/latest.log` to `../f/1.log` does. The
+  message tells the user to edit package.stet.
