@@ -41,8 +41,21 @@ pub spec fn must_be_event(line: [u8]) -> Bool {
   line.trim().size > 0 and line.trim()[0] != '#' and not says_pass(line) and not says_fail(line)
 }
 
+// Whether some @ after the line's first is a word by itself. The place could then begin at either.
+spec fn is_ambiguous(line: [u8]) -> Bool {
+  any at in 1..line.size {
+    line[at] == '@'
+      and line[..at].has('@')
+      and line[at - 1].is_space()
+      and (at + 1 == line.size or line[at + 1].is_space())
+  }
+}
+
 pub spec fn spells(line: [u8], step: Step) -> Bool {
-  line.size <= 1 << 48 and parse_step(line) returns parsed and identical(parsed, step)
+  line.size <= 1 << 48
+    and not is_ambiguous(line)
+    and parse_step(line) returns parsed
+    and identical(parsed, step)
 }
 
 pub fn parse(line: [u8]) -> Entry {
@@ -75,6 +88,8 @@ pub fn reads_as_event(line: [u8]) -> Bool {
 
 // Reads a line as an event, whatever its first word is.
 pub fn parse_step(line: [u8]) -> Step {
+  claim if succeeds { not is_ambiguous(line) }
+
   text = line.utf8() else fail Malformed.not_utf8
   (head, tail) = text.cut('@')
   var words = head.words()

@@ -33,3 +33,23 @@ test "a malformed line says what's wrong" {
 test "any bytes are read or refused" (line: List<u8>) {
   _ = parse(line) catch _ { Entry.blank }
 }
+
+type Piece = at | space | tab | letter
+
+test "a place is read whole, unless an @ in it is a word by itself" (pieces: List<Piece>) {
+  rest = pieces
+    .map(piece => match piece {
+      :at => "@"
+      :space => " "
+      :tab => "\t"
+      :letter => "é"
+    })
+    .join("")
+
+  line = "1 read x{each("@", " @")}{rest}"
+  if rest.is_blank() or "@{rest}".words().list()[1..].has("@") {
+    expect parse(line) fails _
+  } else {
+    expect parse(line) is :step(step) and step.place == rest.trim()
+  }
+}

@@ -210,3 +210,27 @@ test "a last line that may be the start of an event isn't a failure" {
   expect rebuild(edit known, "a", "1 spawn failover @ p\nfail\n").has_failed()
   expect rebuilt(each("1 spawn failover; fail why", "1 spawn passenger; fail")).has_failed()
 }
+
+// Some of these logs' threads begin with #, and their damaged lines mustn't pass for comments.
+test "a log is refused at any event that runs into the next, or has an @ in a number" (
+  seed: u64,
+  position: u16,
+) {
+  var lines = log_of(traces_for(seed)[1], seed).lines().filter_map(line => {
+    if line.is_empty() { none } else { copy line }
+  })
+
+  at = Int(position) % (lines.size - 2)
+  if each(true, false) {
+    next = lines.remove(at + 1)
+    lines[at].add(each("", " ") + next)
+  } else {
+    var words = lines[at].words().map(word => copy word)
+    words[each(2, words.size - 3)].add(each("@", "@1b6d"))
+    lines[at] = words.join(" ")
+  }
+
+  var known = Catalog()
+  expect rebuild(edit known, "a", lines.join("\n") + "\n") fails BadLog { line: some(line), .. }
+    and line == at + 1
+}
