@@ -27,6 +27,7 @@ pub table Malformed | message: Str {
   unknown_action    | "the action isn't spawn, join, new, free, read, write, lock, unlock, send or recv"
   extra_words       | "there are too many words before the @"
   no_place          | "the event has no @ PLACE, which is needed to find it in other runs"
+  second_at         | "the line has a second @, so it may be two events, or a number may have an @ in it"
 }
 
 pub spec fn says_pass(line: [u8]) -> Bool { line.trim() == "pass".bytes }
@@ -81,15 +82,28 @@ pub fn failure_message(line: [u8]) -> Text? {
   trimmed["fail".size..].trim().utf8_lossy()
 }
 
+// A second @ makes a line a bad event, and doesn't make it a comment or a failure.
 pub fn reads_as_event(line: [u8]) -> Bool {
-  _ = parse_step(line) catch _ { return false }
+  _ = split_step(line) catch _ { return false }
   true
 }
 
 // Reads a line as an event, whatever its first word is.
 pub fn parse_step(line: [u8]) -> Step {
   claim if succeeds { not is_ambiguous(line) }
+  claim if fails Malformed.second_at { is_ambiguous(line) }
 
+  step = split_step(line)
+  for at in line.find_or_end('@') + 1..line.size {
+    if line[at] != '@' or not line[at - 1].is_space() { continue }
+    if at + 1 == line.size or line[at + 1].is_space() { fail Malformed.second_at }
+  }
+
+  step
+}
+
+// Splits a line into an event's parts, with all that follows its first @ as the place.
+pub fn split_step(line: [u8]) -> Step {
   text = line.utf8() else fail Malformed.not_utf8
   (head, tail) = text.cut('@')
   var words = head.words()

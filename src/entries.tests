@@ -47,8 +47,10 @@ test "a place is read whole, unless an @ in it is a word by itself" (pieces: Lis
     .join("")
 
   line = "1 read x{each("@", " @")}{rest}"
-  if rest.is_blank() or "@{rest}".words().list()[1..].has("@") {
-    expect parse(line) fails _
+  if rest.is_blank() {
+    expect parse(line) fails Malformed.no_place
+  } else if "@{rest}".words().list()[1..].has("@") {
+    expect parse(line) fails Malformed.second_at
   } else {
     expect parse(line) is :step(step) and step.place == rest.trim()
   }

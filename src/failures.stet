@@ -1,6 +1,6 @@
 // Picks out the runs that failed in one way, for --failure.
 import ./catalog { Catalog }
-import ./entries { failure_message, parse_step, reads_as_event, says_fail, says_pass }
+import ./entries { failure_message, reads_as_event, says_fail, says_pass, split_step }
 import ./rebuild { BadLog, Impossible, byte_order_mark, lines_of, rebuild }
 import ./runs { Run }
 
@@ -82,6 +82,6 @@ fn is_match(line: [u8], text: Str) -> Bool {
 }
 
 fn spawns_fail(line: [u8]) -> Bool {
-  step = parse_step(line) catch _ { return false }
+  step = split_step(line) catch _ { return false }
   step.action is :spawn and step.target == "fail"
 }

@@ -57,6 +57,8 @@ test "a bad log is refused, whatever its message" {
 test "an event of a thread called fail doesn't get a run kept" {
   expect outcome("1 read x; fail a; 1 spawn 2; 2 read x @ db.c:1", "db") == "left out"
   expect outcome("1 read x; fail a; 1 spawn fail; fail read x @ db.c:1", "db") == "refused at 3"
+  expect outcome("1 read x; fail a; 1 spawn fail @ a @ b; fail read x @ db @ c", "db")
+    == "refused at 3"
   expect outcome("1 read x; fail a; 1 spawn fail; fail no db", "db") == "4: no db"
   expect outcome("1 read x; fail a; 1 read fail; fail lock db @ p", "db") == "4: lock db @ p"
 }

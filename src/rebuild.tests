@@ -110,6 +110,13 @@ test "a failure's message may read as an event, once the log has had one" {
     == :failed("lock timeout @ a.c:3")
 }
 
+test "a second @ doesn't change what's a comment or a failure" {
+  expect refusal("# a @ b @ c; 1 read x; # read x @ b @ c; fail read x @ b @ c; 1 read x @ b @ c")
+    == "accepted"
+  expect refusal("#1 read x @ b @ c; pass") == "1: {entries.Malformed.second_at.message}"
+  expect refusal("fail read x @ b @ c; pass") == "1: {Impossible.unclear_fail.message}"
+}
+
 test "a log that can't be a whole run is refused" {
   expect refusal("1 read x") == "0: there's no pass or fail line, so the log may be cut short"
   expect refusal("1 read x; 1 peek x; pass") == "2: {entries.Malformed.unknown_action.message}"
