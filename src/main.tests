@@ -1394,3 +1394,265 @@ test "a second @ is fine inside a word, in a comment, in a failure and after one
          It passed on line 5.
     """)
 }
+
+test "one object's race doesn't hide another's at the same places" with scenarios {
+  logs: Files = [
+    (
+      "f1.log",
+      """
+        0 new s stats @ m:0
+        0 new c cfg @ m:0
+        0 spawn 1 a @ m:1
+        0 spawn 2 b @ m:2
+        2 read s @ get:1
+        1 write s @ set:1
+        2 read c @ get:1
+        fail no cfg
+        """,
+    ),
+    (
+      "p1.log",
+      """
+        0 new s stats @ m:0
+        0 new c cfg @ m:0
+        0 spawn 1 a @ m:1
+        0 spawn 2 b @ m:2
+        1 write s @ set:1
+        2 read s @ get:1
+        1 write c @ set:1
+        2 read c @ get:1
+        pass
+        """,
+    ),
+  ]
+
+  expect_report(logs, """
+    2 runs: 1 failing, 1 passing.
+    2 suspect orderings.
+
+    1. A with no earlier B: separation 100.0%
+       A: main/b reads stats at get:1
+       B: main/a writes stats at set:1
+
+                  failing  passing
+       A, then B        1        0
+       B, then A        0        1
+
+       No counterexamples.
+
+       Failing run f1.log:
+            line  thread  event         place
+         A     5  main/b  reads stats   get:1
+         B     6  main/a  writes stats  set:1
+               7  main/b  reads cfg     get:1
+         It failed on line 8: no cfg
+
+       Passing run p1.log:
+            line  thread  event         place
+         B     5  main/a  writes stats  set:1
+         A     6  main/b  reads stats   get:1
+               7  main/a  writes cfg    set:1
+               8  main/b  reads cfg     get:1
+         It passed on line 9.
+
+    2. A with no earlier B: separation 100.0%
+       A: main/b reads cfg at get:1
+       B: main/a writes cfg at set:1
+
+                    failing  passing
+       A, and no B        1        0
+       B, then A          0        1
+
+       No counterexamples.
+
+       Failing run f1.log:
+            line  thread  event         place
+               5  main/b  reads stats   get:1
+               6  main/a  writes stats  set:1
+         A     7  main/b  reads cfg     get:1
+         It failed on line 8: no cfg
+         B had not happened by then.
+
+       Passing run p1.log:
+            line  thread  event         place
+               5  main/a  writes stats  set:1
+               6  main/b  reads stats   get:1
+         B     7  main/a  writes cfg    set:1
+         A     8  main/b  reads cfg     get:1
+         It passed on line 9.
+    """)
+}
+
+test "objects of one name make one finding, and so do all that have no new" with scenarios {
+  logs: Files = [
+    (
+      "f1.log",
+      """
+        0 new s slot @ m:0
+        0 new t slot @ m:0
+        0 new u @ m:8
+        0 new v @ m:9
+        0 spawn 1 a @ m:1
+        0 spawn 2 b @ m:2
+        2 read s @ get:1
+        1 write s @ set:1
+        2 read t @ get:1
+        1 write t @ set:1
+        2 read u @ get:1
+        1 write u @ set:1
+        2 read v @ get:1
+        1 write v @ set:1
+        2 read y @ get:1
+        1 write y @ set:1
+        2 read z @ get:1
+        1 write z @ set:1
+        fail
+        """,
+    ),
+    (
+      "p1.log",
+      """
+        0 new s slot @ m:0
+        0 new t slot @ m:0
+        0 new u @ m:8
+        0 new v @ m:9
+        0 spawn 1 a @ m:1
+        0 spawn 2 b @ m:2
+        1 write s @ set:1
+        2 read s @ get:1
+        1 write t @ set:1
+        2 read t @ get:1
+        1 write u @ set:1
+        2 read u @ get:1
+        1 write v @ set:1
+        2 read v @ get:1
+        1 write y @ set:1
+        2 read y @ get:1
+        1 write z @ set:1
+        2 read z @ get:1
+        pass
+        """,
+    ),
+  ]
+
+  expect_report(logs, """
+    2 runs: 1 failing, 1 passing.
+    4 suspect orderings.
+
+    1. A with no earlier B: separation 100.0%
+       A: main/b reads slot at get:1
+       B: main/a writes slot at set:1
+
+                  failing  passing
+       A, then B        1        0
+       B, then A        0        1
+
+       No counterexamples.
+
+       Failing run f1.log:
+            line  thread  event          place
+         A     7  main/b  reads slot     get:1
+         B     8  main/a  writes slot    set:1
+               9  main/b  reads slot#2   get:1
+              10  main/a  writes slot#2  set:1
+         It failed on line 19.
+
+       Passing run p1.log:
+            line  thread  event          place
+         B     7  main/a  writes slot    set:1
+         A     8  main/b  reads slot     get:1
+               9  main/a  writes slot#2  set:1
+              10  main/b  reads slot#2   get:1
+         It passed on line 19.
+
+    2. A with no earlier B: separation 100.0%
+       A: main/b reads (m:8) at get:1
+       B: main/a writes (m:8) at set:1
+
+                  failing  passing
+       A, then B        1        0
+       B, then A        0        1
+
+       No counterexamples.
+
+       Failing run f1.log:
+            line  thread  event          place
+               9  main/b  reads slot#2   get:1
+              10  main/a  writes slot#2  set:1
+         A    11  main/b  reads (m:8)    get:1
+         B    12  main/a  writes (m:8)   set:1
+              13  main/b  reads (m:9)    get:1
+              14  main/a  writes (m:9)   set:1
+         It failed on line 19.
+
+       Passing run p1.log:
+            line  thread  event          place
+               9  main/a  writes slot#2  set:1
+              10  main/b  reads slot#2   get:1
+         B    11  main/a  writes (m:8)   set:1
+         A    12  main/b  reads (m:8)    get:1
+              13  main/a  writes (m:9)   set:1
+              14  main/b  reads (m:9)    get:1
+         It passed on line 19.
+
+    3. A with no earlier B: separation 100.0%
+       A: main/b reads (m:9) at get:1
+       B: main/a writes (m:9) at set:1
+
+                  failing  passing
+       A, then B        1        0
+       B, then A        0        1
+
+       No counterexamples.
+
+       Failing run f1.log:
+            line  thread  event            place
+              11  main/b  reads (m:8)      get:1
+              12  main/a  writes (m:8)     set:1
+         A    13  main/b  reads (m:9)      get:1
+         B    14  main/a  writes (m:9)     set:1
+              15  main/b  reads object 2   get:1
+              16  main/a  writes object 2  set:1
+         It failed on line 19.
+
+       Passing run p1.log:
+            line  thread  event            place
+              11  main/a  writes (m:8)     set:1
+              12  main/b  reads (m:8)      get:1
+         B    13  main/a  writes (m:9)     set:1
+         A    14  main/b  reads (m:9)      get:1
+              15  main/a  writes object 2  set:1
+              16  main/b  reads object 2   get:1
+         It passed on line 19.
+
+    4. A with no earlier B: separation 100.0%
+       A: main/b reads an object at get:1
+       B: main/a writes an object at set:1
+
+                  failing  passing
+       A, then B        1        0
+       B, then A        0        1
+
+       No counterexamples.
+
+       Failing run f1.log:
+            line  thread  event            place
+              13  main/b  reads (m:9)      get:1
+              14  main/a  writes (m:9)     set:1
+         A    15  main/b  reads object 1   get:1
+         B    16  main/a  writes object 1  set:1
+              17  main/b  reads object 2   get:1
+              18  main/a  writes object 2  set:1
+         It failed on line 19.
+
+       Passing run p1.log:
+            line  thread  event            place
+              13  main/a  writes (m:9)     set:1
+              14  main/b  reads (m:9)      get:1
+         B    15  main/a  writes object 1  set:1
+         A    16  main/b  reads object 1   get:1
+              17  main/a  writes object 2  set:1
+              18  main/b  reads object 2   get:1
+         It passed on line 19.
+    """)
+}
