@@ -156,10 +156,11 @@ fn suspects(traces: [Trace]) -> Map<(Key, Key), Votes> {
   found
 }
 
-// Returns the best ordering between each two sites, best first, with ties broken as NOTES.md says.
+// Returns the best ordering between each two sites for each object name, best first, with ties
+// broken as NOTES.md says.
 pub fn ranking_of(traces: [Trace]) -> List<(Key, Key)> {
   kinds = Set.of(traces.map(replay).flat_map(run => run.keys.map(key => key.kind)))
-  var ranked = suspects(traces).entry_list(), sites = Set<Text>()
+  var ranked = suspects(traces).entry_list(), groups = Set<Text>()
   ranked.sort_by(entry => {
     (first, second) = entry.key
     appearance =
@@ -167,12 +168,13 @@ pub fn ranking_of(traces: [Trace]) -> List<(Key, Key)> {
     (-score(entry.value), first.earlier + second.earlier, first.kind.action == "lock", appearance)
   })
 
-  ranked.retain(entry => sites.add(sites_of(entry.key.0, entry.key.1)))
+  ranked.retain(entry => groups.add(group_of(entry.key.0, entry.key.1)))
   ranked.map(entry => entry.key)
 }
 
-fn sites_of(first: Key, second: Key) -> Text {
-  "{first.kind.action} {first.kind.place} {second.kind.action} {second.kind.place}"
+fn group_of(first: Key, second: Key) -> Text {
+  name = if is_declared(first.kind.target) { first.kind.target.cut('#').0.cut(' ').0 } else { "" }
+  "{name}: {first.kind.action} {first.kind.place} {second.kind.action} {second.kind.place}"
 }
 
 // Puts one of the tool's operations in the model's terms.
@@ -200,7 +202,7 @@ fn compare_with_model(seed: u64) -> Int {
   expected = suspects(traces)
   var best = Map<Text, Int>(), ranked = Map<Text, Int>()
   for (first, second), votes in expected {
-    edit top = best.get_or_insert(sites_of(first, second), 0)
+    edit top = best.get_or_insert(group_of(first, second), 0)
     top = max(top, score(votes))
   }
 
@@ -216,7 +218,7 @@ fn compare_with_model(seed: u64) -> Int {
         found.passing.with_opposite(),
       )
 
-    ranked[sites_of(first, second)] = found.separation()
+    ranked[group_of(first, second)] = found.separation()
   }
 
   expect ranked == best and findings.size == best.size

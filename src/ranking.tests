@@ -112,3 +112,23 @@ test "of two threads that tie at the same places, the one with fewer repeats is 
   expect findings(["{start}; 4 write x @ set; {get}; pass", "{start}; {get}; fail"])
     == ["read get0 < write set0: 1"]
 }
+
+// Threads 2 and 3 use an object of each of these names, through one setter and one getter.
+type Name = cfg | stats | unnamed | undeclared
+
+data Use { name: Name, is_write: Bool }
+
+fn findings_on(names: [Name], runs: [(List<Use>, Bool)]) -> List<Text> {
+  findings(runs.map(((uses, has_failed)) => {
+    lines = uses.filter(use => names.has(use.name)).map(use => {
+      if use.is_write { "2 write {use.name} @ set; " } else { "3 read {use.name} @ get; " }
+    })
+
+    verdict = if has_failed { "fail" } else { "pass" }
+    "1 new cfg cfg; 1 new stats stats; 1 new unnamed; {lines.join("")}{verdict}"
+  }))
+}
+
+test "objects of other names never cost an object its findings" (runs: List<(List<Use>, Bool)>) {
+  expect findings_on(Name.all, runs).size == Name.all.sum(name => findings_on([name], runs).size)
+}
