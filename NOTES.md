@@ -15,7 +15,8 @@
 3. Nothing that happened after a run's first failure is offered as its cause, even if `--failure`
    picks a later one.
 4. The counts are true: each run is counted once, and every counterexample is owned up to.
-5. Each two places in my code are ranked by their best ordering, and no better one is missed.
+5. For each object name, each two actions and places are ranked by their best ordering, and no better
+   one is missed.
 6. A damaged or unfinished log is never given a verdict that its run didn't have, apart from the
    damage that README.md says a log can't show.
 7. No run is counted as lacking an event just because it met its objects in another order.
@@ -45,7 +46,7 @@
   leads out of the folder is refused.
 - Runs are taken in order of name. In a tie, the ordering with fewer repeats comes first, then one
   that isn't about taking a lock, and then the one whose events appear first in the logs. The same
-  goes for choosing the ordering that stands for two places.
+  goes for choosing the ordering that stands for an object name and two places.
 - A timeline comes from the run where A and B are closest, and shows them, their threads' events on
   either side, and the verdict. If B hadn't happened, it shows how far B's thread or its creator got.
 - A report never shows a log's own numbers, except inside a failure's message. Line numbers lead

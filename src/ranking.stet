@@ -26,23 +26,26 @@ claim every a: Action {
 // The series that touch each object of one run.
 type Users = Map<Size, List<SeriesId>>
 
-// Returns the best ordering for each pair of sites, best first. One bug shows up again in each turn
-// of a loop, and in each thread that runs the same code, so those make one finding.
+// Returns the best ordering for each object label and pair of sites, best first. One bug shows up
+// again in each turn of a loop, in each thread that runs the same code, and on each object of one
+// kind, so those make one finding.
 pub fn rank(catalog: Catalog, runs: [Run]) -> List<Evidence> {
   // Some passing run shows each finding's race, no forced order counts in its favor, and its counts
   // are of these very runs.
   claim every found in result { found.is_true_of(catalog, runs) }
 
   users = runs.map(run => if run.has_failed() { Users() } else { users_of(run) })
-  var best = Map<(Site, Site), Candidate>()
+  var best = Map<(Str, Site, Site), Candidate>()
   columns = columns_of(catalog, runs)
   for column in columns {
+    series = catalog.series(column.series)
     for rival in rivals_of(catalog, users, column) {
-      sites = (catalog.series(column.series).site(), catalog.series(rival).site())
-      floor = best.get(sites)?.separation else 1
+      // Rivals have met on an object, so they have one label.
+      group = (catalog.object_label(series.target), series.site(), catalog.series(rival).site())
+      floor = best.get(group)?.separation else 1
       sweep(catalog, runs, column, columns[Int(rival)], floor, (ordering, separation) => {
         candidate = Candidate { ordering, separation }
-        edit leader = best.get_or_insert(sites, candidate)
+        edit leader = best.get_or_insert(group, candidate)
         if candidate.standing(catalog) < leader.standing(catalog) { leader = candidate }
         leader.separation
       })
@@ -56,7 +59,7 @@ pub fn rank(catalog: Catalog, runs: [Run]) -> List<Evidence> {
 
 data Candidate { ordering: Ordering, separation: Score }
 
-// The lower comes first, both between two sites and in the whole ranking.
+// The lower comes first, both within a group and in the whole ranking.
 data Standing {
   shortfall: Int,
   // Among a long loop's many orderings, one may well fit the runs by luck.
