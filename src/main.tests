@@ -1151,8 +1151,9 @@ test "a timeline ends with the first failure that matches" with scenarios {
                3  main    starts main/loader  main.c:3
                4  main    starts main/opener  main.c:4
          A     6  main    reads cfg           main.c:6
-         It failed on line 8: no cfg: host is empty
+         Its events end at its first failure, on line 7: port is 0
          B had not happened by then.
+         It failed on line 8: no cfg: host is empty
 
        Passing run d.log:
             line  thread       event               place
@@ -1275,13 +1276,15 @@ test "it takes both kinds of run, whichever failures match" with scenarios {
   )
 }
 
+const gap_warning = "breaks-it: in 1 run, the events between the first failure and the matching one count as not having happened\n"
+
 test "nothing after the first failure is blamed for a later one, and it says so" with scenarios {
   start = "{cfg_and_db}; {load_cfg}; {read_cfg}"
   logs: Files = [("a.log", "{start}; fail port is 0; {read_db}; fail no db"), two_failures[3]]
   expected = CommandResult {
     exit_code: 0,
     stdout: "2 runs: 1 failing, 1 passing.\nNo order of two racing events goes with the failures.\n",
-    stderr: "breaks-it: in 1 run, the events between the first failure and the matching one count as not having happened\n",
+    stderr: gap_warning,
   }
 
   expect_result(logs, expected, "--failure db ")
@@ -1654,5 +1657,215 @@ test "objects of one name make one finding, and so do all that have no new" with
               17  main/a  writes object 2  set:1
               18  main/b  reads object 2   get:1
          It passed on line 19.
+    """)
+}
+
+test "a timeline doesn't say that B hadn't happened by a later failure" with scenarios {
+  logs: Files = [
+    (
+      "f1.log",
+      """
+        0 new x cfg @ m:1
+        0 new y db @ m:2
+        0 spawn 1 a @ m:3
+        0 spawn 2 b @ m:4
+        1 write x @ a:1
+        2 read x @ b:1
+        2 read y @ b:2
+        fail slow
+        1 write y @ a:2
+        fail no db
+        """,
+    ),
+    (
+      "p1.log",
+      """
+        0 new x cfg @ m:1
+        0 new y db @ m:2
+        0 spawn 1 a @ m:3
+        0 spawn 2 b @ m:4
+        1 write x @ a:1
+        2 read x @ b:1
+        1 write y @ a:2
+        2 read y @ b:2
+        pass
+        """,
+    ),
+  ]
+
+  stdout = """
+    2 runs: 1 failing, 1 passing.
+    1 suspect ordering.
+
+    1. A with no earlier B: separation 100.0%
+       A: main/b reads db at b:2
+       B: main/a writes db at a:2
+
+                    failing  passing
+       A, and no B        1        0
+       B, then A          0        1
+
+       No counterexamples.
+
+       Failing run f1.log:
+            line  thread  event       place
+               5  main/a  writes cfg  a:1
+               6  main/b  reads cfg   b:1
+         A     7  main/b  reads db    b:2
+         Its events end at its first failure, on line 8: slow
+         B had not happened by then.
+         It failed on line 10: no db
+
+       Passing run p1.log:
+            line  thread  event       place
+               5  main/a  writes cfg  a:1
+               6  main/b  reads cfg   b:1
+         B     7  main/a  writes db   a:2
+         A     8  main/b  reads db    b:2
+         It passed on line 9.
+
+    """
+
+  expect_result(
+    logs,
+    CommandResult { exit_code: 0, stdout, stderr: gap_warning },
+    "--failure 'no db' ",
+  )
+}
+
+test "a timeline doesn't say that C hadn't happened by a later failure" with scenarios {
+  logs: Files = [
+    (
+      "f1.log",
+      """
+        0 new x total @ m:0
+        0 spawn 1 a @ m:1
+        0 spawn 2 b @ m:2
+        1 read x @ a:1
+        2 write x @ b:1
+        fail
+        1 write x @ a:2
+        fail wrong total
+        """,
+    ),
+    (
+      "p1.log",
+      """
+        0 new x total @ m:0
+        0 spawn 1 a @ m:1
+        0 spawn 2 b @ m:2
+        1 read x @ a:1
+        1 write x @ a:2
+        2 write x @ b:1
+        pass
+        """,
+    ),
+    (
+      "p2.log",
+      """
+        0 new x total @ m:0
+        0 spawn 1 a @ m:1
+        0 spawn 2 b @ m:2
+        2 write x @ b:1
+        1 read x @ a:1
+        1 write x @ a:2
+        pass
+        """,
+    ),
+  ]
+
+  stdout = """
+    3 runs: 1 failing, 2 passing.
+    3 suspect orderings, of which this shows 1.
+
+    1. B between A and C: separation 100.0%
+       A: a thread reads total at a:1
+       B: another thread writes it at b:1
+       C: A's thread writes it at a:2
+
+                       failing  passing
+       A, B, and no C        1        0
+       no B between          0        2
+
+       No counterexamples.
+
+       Failing run f1.log:
+            line  thread  event         place
+         A     4  main/a  reads total   a:1
+         B     5  main/b  writes total  b:1
+         Its events end at its first failure, on line 6.
+         C had not happened by then.
+         It failed on line 8: wrong total
+
+       Passing run p1.log:
+            line  thread  event         place
+         A     4  main/a  reads total   a:1
+         C     5  main/a  writes total  a:2
+         B     6  main/b  writes total  b:1
+         It passed on line 7.
+
+    """
+
+  expect_result(
+    logs,
+    CommandResult { exit_code: 0, stdout, stderr: gap_warning },
+    "--between --failure total --top 1 ",
+  )
+}
+
+test "a timeline names the first failure even if it has both events" with scenarios {
+  logs: Files = [
+    (
+      "f1.log",
+      """
+        0 new x total @ m:0
+        0 spawn 1 a @ m:1
+        0 spawn 2 b @ m:2
+        2 read x @ b:1
+        1 write x @ a:1
+        fail slow
+        fail late
+        fail wrong total
+        """,
+    ),
+    (
+      "p1.log",
+      """
+        0 new x total @ m:0
+        0 spawn 1 a @ m:1
+        0 spawn 2 b @ m:2
+        1 write x @ a:1
+        2 read x @ b:1
+        pass
+        """,
+    ),
+  ]
+
+  expect_report_with("--failure total", logs, """
+    2 runs: 1 failing, 1 passing.
+    1 suspect ordering.
+
+    1. A with no earlier B: separation 100.0%
+       A: main/b reads total at b:1
+       B: main/a writes total at a:1
+
+                  failing  passing
+       A, then B        1        0
+       B, then A        0        1
+
+       No counterexamples.
+
+       Failing run f1.log:
+            line  thread  event         place
+         A     4  main/b  reads total   b:1
+         B     5  main/a  writes total  a:1
+         Its events end at its first failure, on line 6: slow
+         It failed on line 8: wrong total
+
+       Passing run p1.log:
+            line  thread  event         place
+         B     4  main/a  writes total  a:1
+         A     5  main/b  reads total   b:1
+         It passed on line 6.
     """)
 }
