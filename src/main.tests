@@ -1,7 +1,7 @@
 // These tests run the real main on a simulated machine.
 import server/scenarios { CommandResult, run_command, start_command }
 import ./helpers { log, unpadded }
-import ./programs { log_of, traces_for }
+import ./programs { line_number, log_of, traces_for }
 import ./report_model { expected_report }
 
 fn with_logs(scene: fn()) {
@@ -1290,33 +1290,82 @@ test "nothing after the first failure is blamed for a later one, and it says so"
   expect_result(logs, expected, "--failure db ")
 }
 
+// Rewrites the model's report, whose runs each end with a bare `fail`. That line now has `message`,
+// and the first failure with cfg in it is either that one, or else `distance` lines later.
+fn with_failures(report: Str, message: Str, distance: Int) -> List<Text> {
+  var lines = List<Text>(), last_line: Text? = none
+  said: Text = if message.is_empty() { "." } else { ": {message}" }
+  for line in report.lines() {
+    if line.starts_with("Passing run") and last_line.take() is some(ending) { lines.push(ending) }
+    first = line.strip_prefix("It failed on line ")?.trim_suffix(".").to_int() else {
+      lines.push(line)
+      continue
+    }
+
+    if message.contains("cfg") {
+      lines.push("It failed on line {first}{said}")
+    } else {
+      lines.push("Its events end at its first failure, on line {first}{said}")
+      last_line = "It failed on line {first + distance}: no cfg yet"
+    }
+  }
+
+  lines
+}
+
+type FirstFailure = bare | other | matching
+
 // The model sees neither the runs that are left out, nor anything after a run's first failure.
 test "the report on one failure agrees with the model's on just the runs that are kept" (
   seed: u64,
   between: Bool,
+  first_failure: FirstFailure,
 ) with scenarios {
   traces = traces_for(seed, is_busy: between)
+  message = match first_failure {
+    :bare => ""
+    :other => "slow"
+    :matching => "bad cfg"
+  }
+
   aftermath = log_of(traces[1], seed) + "fail no db\n"
   var logs = Files()
   for index, trace in traces {
-    ending = if trace.has_failed { "{aftermath}fail no cfg yet\nfail no cfg\n" } else { "" }
-    logs.push(("{index}.log", log_of(trace, seed) + ending))
+    ending = if trace.has_failed {
+      " {message}\n{aftermath}fail no cfg yet\nfail no cfg"
+    } else {
+      ""
+    }
+
+    logs.push(("{index}.log", "{log_of(trace, seed).trim_end()}{ending}\n"))
 
     // This one is read first, and has the same program's events in another order.
     other = traces[traces.size - 1 - index]
     logs.push(("{index}-other.log", log_of(other, seed) + "fail no db\n# fail no cfg\n"))
   }
 
-  var expected = expected_report(traces, 1000, 2, between).lines().map(line => {
-    first = line.strip_prefix("It failed on line ")?.trim_suffix(".").to_int() else return copy line
-    "It failed on line {first + aftermath.lines().size + 1}: no cfg yet"
-  })
-
+  var expected =
+    with_failures(expected_report(traces, 1000, 2, between), message, aftermath.lines().size + 1)
   expected.insert(1, "Left out {traces.size} runs that failed in another way.")
   options = "--top 1000 --counterexamples 2 {if between { "--between" } else { "" }}"
   scenarios.run(main, autostart: false, files: logs.map(file => (file.0[..], file.1.bytes)), () => {
     result = run_command("--failure cfg {options} {logs.map(file => file.0).join(" ")}")
     expect result.exit_code == 0
+
+    // "By then" means the line just above, which has to be the one where the run's events end.
+    var events_end = 0
+    lines = unpadded(result.stdout).lines()
+    for at, line in lines {
+      if line.strip_prefix("Failing run ")?.trim_suffix(".log:").to_int() is some(index) {
+        events_end = line_number(traces[index].acts.size)
+      }
+
+      if line.ends_with("by then.") {
+        expect lines[at - 1].cut_text("on line ").1?.split_in(ascii_set(".:")).first()
+          == "{events_end}"
+      }
+    }
+
     expect unpadded(result.stdout) == unpadded(expected.join("\n"))
   })
 }
