@@ -1,12 +1,5 @@
 # Notes
 
-## Open questions
-- **Should `--failure` look past a run's first failure?** The ticket for it says to rank what led up to
-  the matching `fail` line, and SPEC.md says that nothing after the first failure is offered as a cause
-  (rule 3). They clash when a run has events between the two lines. Rule 3 is kept: such a run counts as
-  failing, and its timeline names the matching line, but its events end at its first failure. A line on
-  standard error counts those runs.
-
 ## Rules that must always hold
 1. Renumbering my threads, objects or messages never changes the findings of logs that are accepted,
    even when freed addresses are reused. README.md gives the limit for an address that has had a `new`.
@@ -27,6 +20,7 @@
     `--failure` left out. That includes the order of ties.
 12. Each run is counted once, as failing, passing or left out, and a run that failed is never counted
     as passing.
+13. In a timeline, "by then" always means the line just above it, where the run's events end.
 
 ## Other rules
 - One bad log stops the report, and every bad log is named, with its first bad line.

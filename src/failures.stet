@@ -2,7 +2,7 @@
 import ./catalog { Catalog }
 import ./entries { failure_message, reads_as_event, says_fail, says_pass, split_step }
 import ./rebuild { BadLog, Impossible, byte_order_mark, lines_of, rebuild }
-import ./runs { Run }
+import ./runs { Failure, Run }
 
 spec fn says_fail_with(line: [u8], text: Str) -> Bool {
   line.size <= 1 << 48 and failure_message(line) is some(message) and message.contains(text)
@@ -40,6 +40,16 @@ pub fn rebuild_if_kept(edit catalog: Catalog, name: Str, log: [u8], text: Str) -
       and said.contains(text)
   }
 
+  // It names its first failure too, exactly when that isn't its verdict.
+  claim if succeeds and result is some(kept) {
+    match kept.earlier_failure {
+      some(earlier) => first_failure != first_match
+        and first_failure == earlier.line - 1
+        and failure_message(all_lines[earlier.line - 1]) == earlier.message
+      none => first_failure == first_match
+    }
+  }
+
   // Its events and their order are what they'd be without --failure.
   claim if succeeds and result is some(kept) {
     last rebuild(_, name, log) returned plain and identical(kept.history, plain.history)
@@ -67,12 +77,19 @@ pub fn rebuild_if_kept(edit catalog: Catalog, name: Str, log: [u8], text: Str) -
     fail BadLog { line: at + 1, message: Impossible.called_fail.message }
   }
 
-  message = failure_message(lines[chosen]) else panic("only a failure matches")
-  has_gap = lines[run.verdict_line - 1..chosen].any(line => {
-    failure_message(line) is none and reads_as_event(line)
-  })
+  first = run.verdict_line - 1
+  first_message = failure_message(lines[first]) else panic("the run has failed")
+  earlier_failure: Failure? = if first < chosen {
+    Failure { line: first + 1, message: first_message }
+  } else {
+    none
+  }
 
-  Run { ..run, verdict: :failed(message), verdict_line: chosen + 1, has_gap }
+  message = failure_message(lines[chosen]) else panic("only a failure matches")
+  has_gap =
+    lines[first..chosen].any(line => { failure_message(line) is none and reads_as_event(line) })
+
+  Run { ..run, verdict: :failed(message), verdict_line: chosen + 1, earlier_failure, has_gap }
 }
 
 fn is_match(line: [u8], text: Str) -> Bool {

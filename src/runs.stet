@@ -8,6 +8,8 @@ pub const no_events: [Size] = []
 
 pub type Verdict = passed | failed(message: Text)
 
+pub data Failure { line: Int, message: Text }
+
 pub data Event { line: Int, series: SeriesId }
 
 // A series' events in one run, and the object that they touch. A spawn or a join touches none.
@@ -32,7 +34,9 @@ pub data Run {
   verdict: Verdict,
   verdict_line: Int,
   history: History,
-  // Whether --failure made a later failure the verdict, and events come between that and the first.
+  // The failure where the events end, if --failure made a later one the verdict.
+  earlier_failure: Failure? = none,
+  // Whether the log has events between those two.
   has_gap: Bool = false,
 }
 

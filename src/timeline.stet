@@ -87,17 +87,24 @@ fn events_table(catalog: Catalog, run: Run, take shown: List<Size>, marked: [Siz
     "{if run.has_failed() { "Failing" } else { "Passing" }} run {run.name}:",
   ]
   for row in unicode.format_table(rows, [:left, :right]).lines() { lines.push("  {row}") }
-  lines.push("  {ending(run)}")
-  if marked.find(none) is some(at) { lines.push("  {marks[at]} had not happened by then.") }
-  lines
+  var ending = ending_of(run)
+  if marked.find(none) is some(at) { ending.insert(1, "{marks[at]} had not happened by then.") }
+  lines + ending.map(line => "  {line}")
 }
 
-fn ending(run: Run) -> Text {
-  match run.verdict {
+// The first of these lines says where the run's events end, and the last gives its verdict.
+fn ending_of(run: Run) -> List<Text> {
+  verdict = match run.verdict {
     :passed => "It passed on line {run.verdict_line}."
-    :failed(message) if message.is_empty() => "It failed on line {run.verdict_line}."
-    :failed(message) => "It failed on line {run.verdict_line}: {message}"
+    :failed(message) => "It failed {on_line(run.verdict_line, message)}"
   }
+
+  first = run.earlier_failure else return [verdict]
+  ["Its events end at its first failure, {on_line(first.line, first.message)}", verdict]
+}
+
+fn on_line(line: Int, message: Str) -> Text {
+  if message.is_empty() { "on line {line}." } else { "on line {line}: {message}" }
 }
 
 // Returns the event, and what its thread did just before and just after it.
