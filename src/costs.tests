@@ -128,6 +128,40 @@ test "long loops, however far they drift apart and whatever forces them" (seed: 
   expect report_in_time(logs).starts_with("4 runs")
 }
 
+// Each worker takes its number of turns, in random order.
+fn working_log(edit rng: random.Rng, counts: [Int], turn: fn(Int) -> Text) -> Text {
+  var log = "0 new n n @ a\n", workers = List<Int>()
+  for index, count in counts {
+    log.add("0 spawn {index + 1} @ a\n")
+    workers += List.filled(count, index + 1)
+  }
+
+  rng.shuffle(edit workers)
+  for worker in workers { log.add(turn(worker)) }
+  log
+}
+
+// In a long run, all the workers may keep going, or just one while the rest stop early or on time.
+// If the short runs are alike, nothing scores well enough to rule the long runs' turns out.
+test "a few long runs among many short ones, whichever they are and whoever spins" {
+  (long_runs, others, are_alike) =
+    (each([0, 0], [1, 1], [0, 1]), each(1, 3, 3000), each(false, true))
+  var rng = random.new(1), logs = List<Text>()
+  for number in 0..400 {
+    if are_alike { rng = random.new(1) }
+    var counts = List.filled(6, 3)
+    if long_runs.has(number) {
+      counts.fill(if number == 0 { others } else { max(others, 3) })
+      counts[0] = 10_000
+    }
+
+    log = working_log(edit rng, counts, worker => "{worker} write n @ b\n")
+    logs.push(log + if number % 10 == 0 { "fail\n" } else { "pass\n" })
+  }
+
+  expect report_in_time(logs).starts_with("400 runs")
+}
+
 // Returns how many interruptions are ranked. Orderings are left out, so they can't hide the cost.
 fn interruptions_within_limits(logs: [Text]) -> Int {
   (cpu, memory) = (time_per_line * line_count(logs), bytes_per_line * line_count(logs))
