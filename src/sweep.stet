@@ -35,9 +35,14 @@ type Lane {
   second_frontier: Size? = none,  // only needed if the run failed, and has firsts
   // These count seconds, and only go up from one first to the next.
   awaited: Size = 0,              // those that are forced to come before the current first
-  overtaken: Size = 0,            // those that did come before it, or all if it's missing
+  overtaken: Size = 0,            // those that did come before it
   unblocked: Size = 0,            // those that aren't forced to come after it
 }
+
+// The failing and the passing runs that have no more firsts, by their number of seconds. Each has
+// the opposite order for just those seconds, so they vote together, and a long run's firsts don't
+// cost a visit to every short run.
+type Ended = Map<Size, (Int, Int)>
 
 // Counts of runs, in the same terms as a Tally, and of the passing ones that have the second and
 // then the first, unforced.
@@ -65,13 +70,16 @@ pub fn sweep(
   propose: fn(Ordering, Score) -> Score,
 ) {
   var lanes = lanes_of(catalog, runs, first, second)
-  var changes = Changes {}, least = floor
-  for index in 0..(lanes.map(lane => lane.firsts.size).max() else 0) {
+  var changes = Changes {}, least = floor, ended = Ended()
+
+  // A first can only be proposed if both a failing and a passing run have it.
+  for index in 0..min(most_firsts(lanes, true), most_firsts(lanes, false)) {
+    retire(edit lanes, index, edit ended)
+
     // Below `low` no failing run has the ordering, and from `high` on no passing run reverses it.
     var low = Int.max_value(), high = 0
     for edit lane in lanes {
       lane.advance(index)
-      if index >= lane.firsts.size { continue }
       if lane.run.has_failed() {
         low = min(low, lane.overtaken)
       } else {
@@ -81,7 +89,14 @@ pub fn sweep(
 
     if low >= high { continue }
     changes.reset(low, high)
+
+    // `low` never goes down, so these runs have nothing more to say.
+    ended.retain((seconds, _) => seconds > low)
     for lane in lanes { lane.vote(index, edit changes) }
+    for seconds, (failing, passing) in ended {
+      changes.add(0, Counts { failing_opposite: failing, passing_opposite: passing })
+      changes.add(seconds, Counts { failing_opposite: -failing, passing_opposite: -passing })
+    }
 
     // Finding what's forced costs more than all the rest, and few firsts score well enough to ask.
     // It can only lower a score.
@@ -150,34 +165,47 @@ fn lane_without(first: Series, runs: [Run], second: Cell) -> Lane? {
   Lane { run, firsts: no_events, seconds: second.events }
 }
 
-fn Lane.advance(edit self, index: Size) {
-  if index >= @firsts.size {
-    @overtaken = @seconds.size
-    return
+fn most_firsts(lanes: [Lane], has_failed: Bool) -> Size {
+  var most: Size = 0
+  for lane in lanes {
+    if lane.run.has_failed() == has_failed { most = max(most, lane.firsts.size) }
   }
 
+  most
+}
+
+// Moves the runs that lack this first from `lanes` to `ended`.
+fn retire(edit lanes: List<Lane>, index: Size, edit ended: Ended) {
+  lanes.retain(lane => {
+    if index < lane.firsts.size { return true }
+    edit counts = ended.get_or_insert(lane.seconds.size, (0, 0))
+    if lane.run.has_failed() { counts.0 += 1 } else { counts.1 += 1 }
+    false
+  })
+}
+
+fn Lane.advance(edit self, index: Size) {
   while @overtaken < @seconds.size and @seconds[@overtaken] < @firsts[index] { @overtaken += 1 }
 }
 
 // Counts this run for or against each second.
 fn Lane.vote(self, index: Size, edit changes: Changes) {
-  with_first = if index < @firsts.size { 1 } else { 0 }
   if @run.has_failed() {
     changes.add(0, Counts { failing_opposite: 1 })
-    changes.add(@overtaken, Counts { failing_opposite: -1, failing_with: with_first })
-    if index < @firsts.size and is_blameless(@run, @firsts[index], @second_frontier) {
+    changes.add(@overtaken, Counts { failing_opposite: -1, failing_with: 1 })
+    if is_blameless(@run, @firsts[index], @second_frontier) {
       changes.add(@seconds.size, Counts { failing_with: -1 })
     }
   } else {
     changes.add(0, Counts { passing_opposite: 1 })
-    changes.add(@overtaken, Counts { passing_opposite: -1, passing_with: with_first })
+    changes.add(@overtaken, Counts { passing_opposite: -1, passing_with: 1 })
   }
 }
 
 // Takes back this run's vote for each ordering that it forces, and notes those that it shows
 // racing.
 fn Lane.discount_forced(edit self, index: Size, edit changes: Changes) {
-  first = @firsts.get(index) else return
+  first = @firsts[index]
   order = @run.history.order
   if @run.has_failed() {
     @unblocked = max(@unblocked, @overtaken)
