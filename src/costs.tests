@@ -162,6 +162,21 @@ test "a few long runs among many short ones, whichever they are and whoever spin
   expect report_in_time(logs).starts_with("400 runs")
 }
 
+test "an object that many threads use at many places, whatever they do to it" {
+  (action, object) = (each("lock", "write"), each("n", "undeclared"))
+  var rng = random.new(1), places = random.new(2), logs = List<Text>()
+  for number in 0..60 {
+    log = working_log(edit rng, List.filled(24, 60), worker => {
+      step = "{worker} {action} {object} @ b{places.below(20)}\n"
+      if action == "lock" { "{step}{worker} unlock {object} @ c\n" } else { step }
+    })
+
+    logs.push(log + if number % 10 == 0 { "fail\n" } else { "pass\n" })
+  }
+
+  expect report_in_time(logs).starts_with("60 runs")
+}
+
 // Returns how many interruptions are ranked. Orderings are left out, so they can't hide the cost.
 fn interruptions_within_limits(logs: [Text]) -> Int {
   (cpu, memory) = (time_per_line * line_count(logs), bytes_per_line * line_count(logs))
