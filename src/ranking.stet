@@ -3,6 +3,7 @@ import ./catalog { Catalog, SeriesId, Site }
 import ./entries { Action }
 import ./evidence { Evidence, Ordering, weigh }
 import ./runs { Run }
+import ./screen { Layout, grid_of, may_reach }
 import ./sweep { Column, Score, columns_of, sweep }
 
 // Whether it can matter which of two actions on one object comes first.
@@ -23,8 +24,8 @@ claim every a: Action {
   every b: Action { conflicts(a, b) == conflicts(b, a) }
 }
 
-// The series that touch each object of one run.
-type Users = Map<Size, List<SeriesId>>
+// The series that do each action to each object of one run.
+type Users = Map<(Size, Action), List<SeriesId>>
 
 // Returns the best ordering for each object label and pair of sites, best first. One bug shows up
 // again in each turn of a loop, in each thread that runs the same code, and on each object of one
@@ -34,15 +35,24 @@ pub fn rank(catalog: Catalog, runs: [Run]) -> List<Evidence> {
   // are of these very runs.
   claim every found in result { found.is_true_of(catalog, runs) }
 
-  users = runs.map(run => if run.has_failed() { Users() } else { users_of(run) })
+  users = runs.map(run => if run.has_failed() { Users() } else { users_of(catalog, run) })
   var best = Map<(Str, Site, Site), Candidate>()
   columns = columns_of(catalog, runs)
+  layout = Layout(runs)
+  grids = columns.map(column => grid_of(catalog, runs, layout, column))
+  var is_met = List.filled(columns.size, false)
   for column in columns {
     series = catalog.series(column.series)
-    for rival in rivals_of(catalog, users, column) {
+    for rival in rivals_of(catalog, users, column, edit is_met) {
       // Rivals have met on an object, so they have one label.
       group = (catalog.object_label(series.target), series.site(), catalog.series(rival).site())
       floor = best.get(group)?.separation else 1
+      if grids[Int(column.series)] is some(first)
+          and grids[Int(rival)] is some(second)
+          and not may_reach(layout, first, second, floor) {
+        continue
+      }
+
       sweep(catalog, runs, column, columns[Int(rival)], floor, (ordering, separation) => {
         candidate = Candidate { ordering, separation }
         edit leader = best.get_or_insert(group, candidate)
@@ -82,27 +92,41 @@ fn Candidate.standing(self, catalog: Catalog) -> Standing {
   }
 }
 
-fn users_of(run: Run) -> Users {
+fn users_of(catalog: Catalog, run: Run) -> Users {
   var users = Users()
   for series, track in run.history.tracks {
-    if track.object is some(object) { users.get_or_insert(object, []).push(series) }
+    if track.object is some(object) {
+      users.get_or_insert((object, catalog.series(series).action), []).push(series)
+    }
   }
 
   users
 }
 
 // Returns the other threads' series that conflict with this one on an object of some passing run.
-fn rivals_of(catalog: Catalog, users: [Users], column: Column) -> List<SeriesId> {
-  var met = Set<SeriesId>()
-  for cell in column.cells {
-    if cell.object is some(object) and users[cell.run].get(object) is some(others) {
-      met.extend(others)
+// `is_met` is all false before and after. A Set in its place took most of the time.
+fn rivals_of(
+  catalog: Catalog,
+  users: [Users],
+  column: Column,
+  edit is_met: [Bool],
+) -> List<SeriesId> {
+  series = catalog.series(column.series)
+  var met = List<SeriesId>()
+  for action in Action.all {
+    if not conflicts(series.action, action) { continue }
+    for cell in column.cells {
+      object = cell.object else continue
+      others = users[cell.run].get((object, action)) else continue
+      for other in others {
+        if not is_met[Int(other)] {
+          is_met[Int(other)] = true
+          met.push(other)
+        }
+      }
     }
   }
 
-  series = catalog.series(column.series)
-  met.into_list().sorted().filter(other_id => {
-    other = catalog.series(other_id)
-    other.thread != series.thread and conflicts(series.action, other.action)
-  })
+  for other in met { is_met[Int(other)] = false }
+  met.sorted().filter(other => catalog.series(other).thread != series.thread)
 }
