@@ -1,9 +1,10 @@
 // Finds the orderings that best separate the failing runs from the passing ones.
+import parallel
 import ./catalog { Catalog, SeriesId, Site }
 import ./entries { Action }
 import ./evidence { Evidence, Ordering, weigh }
 import ./runs { Run }
-import ./screen { Layout, grid_of, may_reach }
+import ./screen { Grid, Layout, grid_of, may_reach }
 import ./sweep { Column, Score, columns_of, sweep }
 
 // Whether it can matter which of two actions on one object comes first.
@@ -35,41 +36,83 @@ pub fn rank(catalog: Catalog, runs: [Run]) -> List<Evidence> {
   // are of these very runs.
   claim every found in result { found.is_true_of(catalog, runs) }
 
+  leaders = leaders_of(catalog, runs).sorted_by(candidate => candidate.standing(catalog))
+  parallel.map(leaders, candidate => {
+    weigh(catalog, runs, candidate.ordering) else panic("the sweep only proposes pairs that race")
+  })
+}
+
+// `users` has an item for each run, and `columns` and `grids` have one for each series.
+data Search {
+  catalog: read Catalog,
+  runs: [Run],
+  users: List<Users>,
+  columns: [Column],
+  layout: Layout,
+  grids: List<Grid?>,
+}
+
+// One of the parts of a search that run side by side. `is_met` is for `rivals_of`.
+data Share { leaders: List<Candidate> = [], is_met: List<Bool> }
+
+const share_count = 16
+
+// Returns the best ordering for each label and pair of sites. Rivals have met on an object, so they
+// have one label, and the firsts of each label and site can be searched apart.
+fn leaders_of(catalog: Catalog, runs: [Run]) -> List<Candidate> {
   users = runs.map(run => if run.has_failed() { Users() } else { users_of(catalog, run) })
-  var best = Map<(Str, Site, Site), Candidate>()
   columns = columns_of(catalog, runs)
   layout = Layout(runs)
   grids = columns.map(column => grid_of(catalog, runs, layout, column))
-  var is_met = List.filled(columns.size, false)
-  for column in columns {
-    series = catalog.series(column.series)
-    for rival in rivals_of(catalog, users, column, edit is_met) {
-      // Rivals have met on an object, so they have one label.
-      group = (catalog.object_label(series.target), series.site(), catalog.series(rival).site())
-      floor = best.get(group)?.separation else 1
-      if grids[Int(column.series)] is some(first)
-          and grids[Int(rival)] is some(second)
-          and not may_reach(layout, first, second, floor) {
+  search = Search { catalog, runs, users, columns, layout, grids }
+  groups = catalog.series_ids().group_by(id => label_and_site(catalog, id)).values()
+  whole = parallel.fold(
+    groups.size,
+    share_count,
+    Share { is_met: List.filled(columns.size, false) },
+    (edit share, at) => {
+      share.leaders += search.leaders_among(groups[at], edit share.is_met)
+    },
+    (edit share, take later) => { share.leaders += later.leaders },
+  )
+
+  whole.leaders
+}
+
+fn label_and_site(catalog: Catalog, id: SeriesId) -> (Str, Site) {
+  series = catalog.series(id)
+  (catalog.object_label(series.target), series.site())
+}
+
+// Returns the best ordering that any of these firsts has with each site.
+fn Search.leaders_among(self, firsts: [SeriesId], edit is_met: [Bool]) -> List<Candidate> {
+  var best = Map<Site, Candidate>()
+  for id in firsts {
+    column = @columns[Int(id)]
+    for rival in rivals_of(@catalog, @users, column, edit is_met) {
+      site = @catalog.series(rival).site()
+      floor = best.get(site)?.separation else 1
+      if @grids[Int(id)] is some(first)
+          and @grids[Int(rival)] is some(second)
+          and not may_reach(@layout, first, second, floor) {
         continue
       }
 
-      sweep(catalog, runs, column, columns[Int(rival)], floor, (ordering, separation) => {
+      sweep(@catalog, @runs, column, @columns[Int(rival)], floor, (ordering, separation) => {
         candidate = Candidate { ordering, separation }
-        edit leader = best.get_or_insert(group, candidate)
-        if candidate.standing(catalog) < leader.standing(catalog) { leader = candidate }
+        edit leader = best.get_or_insert(site, candidate)
+        if candidate.standing(@catalog) < leader.standing(@catalog) { leader = candidate }
         leader.separation
       })
     }
   }
 
-  best.values().sorted_by(candidate => candidate.standing(catalog)).map(candidate => {
-    weigh(catalog, runs, candidate.ordering) else panic("the sweep only proposes pairs that race")
-  })
+  best.values()
 }
 
 data Candidate { ordering: Ordering, separation: Score }
 
-// The lower comes first, both within a group and in the whole ranking.
+// The lower comes first, both between two sites and in the whole ranking.
 data Standing {
   shortfall: Int,
   // Among a long loop's many orderings, one may well fit the runs by luck.
@@ -104,7 +147,7 @@ fn users_of(catalog: Catalog, run: Run) -> Users {
 }
 
 // Returns the other threads' series that conflict with this one on an object of some passing run.
-// `is_met` is all false before and after. A Set in its place took most of the time.
+// `is_met` is all false before and after. A Set in its place is many times slower.
 fn rivals_of(
   catalog: Catalog,
   users: [Users],
