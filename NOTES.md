@@ -21,6 +21,7 @@
 12. Each run is counted once, as failing, passing or left out, and a run that failed is never counted
     as passing.
 13. In a timeline, "by then" always means the line just above it, where the run's events end.
+14. Being faster changes no report: nothing is sampled, capped or skipped that could alter one.
 
 ## Other rules
 - One bad log stops the report, and every bad log is named, with its first bad line.
