@@ -117,10 +117,10 @@ inline fn Grid.row(self, index: Size) -> [i32] { @events[index * @objects.size..
 inline fn count_orders(firsts: [i32], seconds: [i32]) -> (Int, Int) {
   require firsts.size == seconds.size
 
-  var with_order: u32 = 0, opposite: u32 = 0
+  var with_order = 0, opposite = 0
   for at in 0..firsts.size {
-    with_order +%= u32(firsts[at] < seconds[at])
-    opposite +%= u32(seconds[at] < firsts[at])
+    with_order += Int(firsts[at] < seconds[at])
+    opposite += Int(seconds[at] < firsts[at])
   }
 
   (with_order, opposite)
