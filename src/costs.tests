@@ -2,18 +2,11 @@
 // are allocated and the steps that are taken, so these limits don't depend on the machine.
 import random
 import tasks
-import ./catalog { Catalog }
-import ./ranking { rank }
-import ./rebuild { rebuild }
-import ./report { Limits, report }
-import ./runs { Run }
+import ./helpers { Study }
+import ./report { Limits }
 import ./suspects { rank_interruptions }
 
-fn report_on(logs: [Text]) -> Text {
-  var known = Catalog(), rebuilt = List<Run>()
-  for index, log in logs { rebuilt.push(rebuild(edit known, "{index}.log", log)) }
-  report(known, rebuilt, rank(known, rebuilt), Limits { findings: 5, counterexamples: 3 })
-}
+const default_limits = Limits { findings: 5, counterexamples: 3 }
 
 fn line_count(logs: [Text]) -> Int { logs.sum(log => log.count("\n")) }
 
@@ -21,7 +14,7 @@ const bytes_per_line = 1500
 
 fn report_in_memory(logs: [Text]) -> Text {
   memory = bytes_per_line * line_count(logs)
-  tasks.isolated(limits: tasks.Limits { memory }, () => report_on(logs))
+  tasks.isolated(limits: tasks.Limits { memory }, () => Study(logs).report(default_limits))
 }
 
 test "a thread for each of 5,000 tasks" {
@@ -92,7 +85,10 @@ const time_per_line = 20us
 
 fn report_in_time(logs: [Text]) -> Text {
   cpu = time_per_line * line_count(logs)
-  tasks.isolated(limits: tasks.Limits { cpu: :total(cpu) }, () => report_on(logs))
+  tasks.isolated(
+    limits: tasks.Limits { cpu: :total(cpu) },
+    () => Study(logs).report(default_limits),
+  )
 }
 
 test "two threads that each count to 10,000" {
@@ -181,9 +177,8 @@ test "an object that many threads use at many places, whatever they do to it" {
 fn interruptions_within_limits(logs: [Text]) -> Int {
   (cpu, memory) = (time_per_line * line_count(logs), bytes_per_line * line_count(logs))
   tasks.isolated(limits: tasks.Limits { cpu: :total(cpu), memory }, () => {
-    var known = Catalog(), rebuilt = List<Run>()
-    for log in logs { rebuilt.push(rebuild(edit known, "a", log)) }
-    rank_interruptions(known, rebuilt).size
+    study = Study(logs)
+    rank_interruptions(study.catalog, study.runs).size
   })
 }
 

@@ -1,6 +1,10 @@
+// What the tests of several modules share: writing a log, rebuilding runs, and reporting on them.
 import ./catalog { Catalog }
+import ./ranking { rank }
 import ./rebuild { rebuild }
+import ./report { Limits, report }
 import ./runs { Run }
+import ./suspects { rank_interruptions }
 
 // Writes a log from a short form, with ; between its lines. An event with no place gets the place
 // p.
@@ -14,11 +18,29 @@ fn with_place(line: Str) -> Text {
 
 pub data Study { catalog: Catalog, runs: List<Run> }
 
-// Rebuilds runs from the short form. They're named 0.log, 1.log and so on.
-pub fn study_of(shorts: [Text]) -> Study {
+// Rebuilds runs into one catalog. They're named 0.log, 1.log and so on.
+pub fn study_of_bytes(logs: [[u8]]) -> Study {
   var known = Catalog(), rebuilt = List<Run>()
-  for index, short in shorts { rebuilt.push(rebuild(edit known, "{index}.log", log(short))) }
+  for index, bytes in logs { rebuilt.push(rebuild(edit known, "{index}.log", bytes)) }
   Study { catalog: known, runs: rebuilt }
+}
+
+pub fn Study.new(logs: [Text]) -> Study { study_of_bytes(logs.map(text => text.bytes)) }
+
+// The same, from the short form.
+pub fn study_of(shorts: [Text]) -> Study { Study(shorts.map(short => log(short))) }
+
+// Rebuilds a run that's matched with no others.
+pub fn run_of(bytes: [u8]) -> Run {
+  var known = Catalog()
+  rebuild(edit known, "a", bytes)
+}
+
+const show_all = Limits { findings: 1000, counterexamples: 9 }
+
+pub fn Study.report(self, limits: Limits = show_all, between: Bool = false) -> Text {
+  interruptions = if between { rank_interruptions(@catalog, @runs) } else { [] }
+  report(@catalog, @runs, rank(@catalog, @runs), limits, interruptions)
 }
 
 // The model's reports don't line up their columns.

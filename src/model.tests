@@ -2,9 +2,9 @@
 // follows causes one at a time.
 import ./catalog { Catalog, Operation }
 import ./evidence { Ordering, observe }
-import ./programs { Act, Trace, is_declared, log_of, traces_for }
+import ./helpers { Study, run_of }
+import ./programs { Act, Trace, is_declared, log_of, logs_of, traces_for }
 import ./ranking { rank }
-import ./rebuild { rebuild }
 import ./runs { Run }
 
 pub data Kind { thread: Text, action: Text, place: Text, target: Text }
@@ -194,11 +194,7 @@ fn key_of(known: Catalog, operation: Operation) -> Key {
 // Returns the number of findings.
 fn compare_with_model(seed: u64) -> Int {
   traces = traces_for(seed)
-  var known = Catalog(), rebuilt = List<Run>()
-  for index, trace in traces {
-    rebuilt.push(rebuild(edit known, "a", log_of(trace, u64(index))))
-  }
-
+  Study { catalog: known, runs: rebuilt } = Study(logs_of(traces, 0))
   expected = suspects(traces)
   var best = Map<Text, Int>(), ranked = Map<Text, Int>()
   for (first, second), votes in expected {
@@ -254,11 +250,7 @@ fn reversed_orderings(replays: [Replay], rebuilt: [Run]) -> Set<Ordering> {
 // This goes by what each object really is, and not by the rules for matching objects.
 test "a run that's counted as lacking an event really lacks it" (seed: u64) {
   replays = traces_for(seed).map(replay)
-  var known = Catalog(), rebuilt = List<Run>()
-  for run in replays {
-    rebuilt.push(rebuild(edit known, "a", log_of(run.trace, seed)))
-  }
-
+  Study { catalog: known, runs: rebuilt } = Study(replays.map(run => log_of(run.trace, seed)))
   for ordering in reversed_orderings(replays, rebuilt) {
     (first, second) = (key_of(known, ordering.first), key_of(known, ordering.second))
     for number, run in replays {
@@ -282,8 +274,7 @@ test "a run that's counted as lacking an event really lacks it" (seed: u64) {
 
 test "a run forces just what following its causes does" (seed: u64) {
   for index, trace in traces_for(seed) {
-    var known = Catalog()
-    order = rebuild(edit known, "a", log_of(trace, u64(index))).history.order
+    order = run_of(log_of(trace, u64(index))).history.order
     for later, past in replay(trace).pasts {
       for earlier in 0..trace.acts.size { expect order.forces(earlier, later) == past.has(earlier) }
     }

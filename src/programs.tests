@@ -227,6 +227,11 @@ pub fn log_of(trace: Trace, seed: u64, recycles: Bool = false) -> Text {
   renumbered_log_of(trace, seed, odd_words, recycles)
 }
 
+// Writes each trace with other numbers than the one before.
+pub fn logs_of(traces: [Trace], seed: u64) -> List<Text> {
+  List.filled_by(traces.size, index => log_of(traces[index], seed +% u64(index)))
+}
+
 // The seed chooses among the words. A thread, an object and a message may share one, and each
 // channel has its own IDs. Objects and messages may also be called fail. With `recycles`, a freed
 // address may be handed out again with no new.

@@ -1,11 +1,8 @@
 import ./catalog { SeriesId }
-import ./helpers { log }
+import ./helpers { log, run_of }
 import ./programs { log_of, renumbered_log_of, traces_for }
 
-fn rebuilt(short: Str) -> Run {
-  var known = Catalog()
-  rebuild(edit known, "a", log(short))
-}
+fn rebuilt(short: Str) -> Run { run_of(log(short)) }
 
 // Returns whether two logs end with events of the same series.
 fn last_events_correspond(a: Str, b: Str) -> Bool {
@@ -195,26 +192,23 @@ test "a log that's cut anywhere before its verdict is refused" (seed: u64) {
   whole = each(log_of(trace, seed), renumbered_log_of(trace, seed, like_verdicts))
   expect whole.ends_with("pass\n") or whole.ends_with("fail\n")
   for size in 0..whole.size - 1 {
-    var known = Catalog()
     cut = whole.bytes[..size]
 
     // What's left of a first line can be the whole log of a run with no events.
     if cut.trim() == "pass".bytes or cut.trim() == "fail".bytes { continue }
-    expect rebuild(edit known, "a", cut) fails BadLog { .. }
+    expect run_of(cut) fails BadLog { .. }
   }
 }
 
 test "a last line that may be the start of an event isn't a pass" {
   expect refusal("1 spawn passenger; pass") == "2: {Impossible.unclear_verdict.message}"
-  var known = Catalog()
-  expect not rebuild(edit known, "a", "1 spawn passenger @ p\npass\n").has_failed()
+  expect not run_of("1 spawn passenger @ p\npass\n").has_failed()
   expect rebuilt("1 spawn passenger; fail; pass").has_failed()
 }
 
 test "a last line that may be the start of an event isn't a failure" {
   expect refusal("1 spawn failover; fail") == "2: {Impossible.unclear_verdict.message}"
-  var known = Catalog()
-  expect rebuild(edit known, "a", "1 spawn failover @ p\nfail\n").has_failed()
+  expect run_of("1 spawn failover @ p\nfail\n").has_failed()
   expect rebuilt(each("1 spawn failover; fail why", "1 spawn passenger; fail")).has_failed()
 }
 
@@ -237,7 +231,5 @@ test "a log is refused at any event that runs into the next, or has an @ in a nu
     lines[at] = words.join(" ")
   }
 
-  var known = Catalog()
-  expect rebuild(edit known, "a", lines.join("\n") + "\n") fails BadLog { line: some(line), .. }
-    and line == at + 1
+  expect run_of(lines.join("\n") + "\n") fails BadLog { line: some(line), .. } and line == at + 1
 }

@@ -1,7 +1,6 @@
-import ./helpers { study_of, unpadded }
-import ./programs { log_of, plain_log_of, renumbered_log_of, traces_for }
-import ./ranking
-import ./rebuild { BadLog, rebuild }
+import ./helpers { Study, run_of, study_of, study_of_bytes, unpadded }
+import ./programs { log_of, logs_of, plain_log_of, renumbered_log_of, traces_for }
+import ./rebuild { BadLog }
 import ./report_model { expected_report }
 
 const good = "2 write x @ set; 3 read x @ get"
@@ -9,8 +8,7 @@ const bad = "3 read x @ get; 2 write x @ set"
 
 fn report_on(shorts: List<Text>) -> Text {
   study = study_of(shorts.map(short => "1 spawn 2 a; 1 spawn 3 b; {short}"))
-  findings = ranking.rank(study.catalog, study.runs)
-  report(study.catalog, study.runs, findings, Limits { findings: 1, counterexamples: 2 })
+  study.report(Limits { findings: 1, counterexamples: 2 })
 }
 
 test "a finding has its counts and its counterexamples" {
@@ -89,23 +87,12 @@ test "a log can't send control codes to the terminal" {
   expect text.contains("[2J") and not text.contains("\u{1b}")
 }
 
-fn full_report(
-  logs: [Text],
-  limits: Limits = Limits { findings: 1000, counterexamples: 9 },
-  between: Bool = false,
-) -> Text {
-  var known = Catalog(), rebuilt = List<Run>()
-  for index, log in logs { rebuilt.push(rebuild(edit known, "{index}.log", log)) }
-  found = if between { suspects.rank_interruptions(known, rebuilt) } else { [] }
-  report(known, rebuilt, ranking.rank(known, rebuilt), limits, found)
-}
-
 type Few = Int where 1 <= it <= 4
 
 test "the whole report agrees with the model" (seed: u64, top: Few?, counterexamples: Few) {
   traces = traces_for(seed)
   limits = Limits { findings: top else 1000, counterexamples }
-  printed = full_report(traces.map(trace => log_of(trace, seed)), limits)
+  printed = Study(traces.map(trace => log_of(trace, seed))).report(limits)
   expect unpadded(printed) == unpadded(expected_report(traces, limits.findings, counterexamples))
 }
 
@@ -125,7 +112,7 @@ test "the whole report with interruptions agrees with the model" (
     )
   }
 
-  expect unpadded(full_report(logs, limits, between: true))
+  expect unpadded(Study(logs).report(limits, between: true))
     == unpadded(expected_report(traces, limits.findings, counterexamples, between: true))
 }
 
@@ -146,22 +133,16 @@ test "renumbering each run's threads, objects and messages changes nothing" (
   seed: u64,
   numbering: u32,
 ) {
-  var plain = List<Text>(), renumbered = List<Text>()
-  for index, trace in traces_for(seed) {
-    plain.push(plain_log_of(trace))
-    renumbered.push(log_of(trace, u64(numbering) + u64(index)))
-  }
-
-  expect full_report(renumbered) == full_report(plain)
+  traces = traces_for(seed)
+  expect Study(logs_of(traces, numbering)).report() == Study(traces.map(plain_log_of)).report()
 }
 
 // Returns the number of logs that were refused, which are left out of the comparison.
 fn compare_recycled(seed: u64, numbering: u32) -> Int {
   var plain = List<Text>(), recycled = List<Text>(), refused = 0
   for index, trace in traces_for(seed) {
-    var known = Catalog()
     log = log_of(trace, u64(numbering) + u64(index), recycles: true)
-    _ = rebuild(edit known, "a", log) catch _ {
+    _ = run_of(log) catch _ {
       refused += 1
       continue
     }
@@ -170,7 +151,7 @@ fn compare_recycled(seed: u64, numbering: u32) -> Int {
     recycled.push(log)
   }
 
-  expect full_report(recycled) == full_report(plain)
+  expect Study(recycled).report() == Study(plain).report()
   refused
 }
 
@@ -197,8 +178,7 @@ test "any word will do as a number, except that a thread called fail is refused"
     log = renumbered_log_of(trace, u64(numbering) + u64(index), words)
     if log.starts_with("fail ")
         or log.lines().any(line => line.words().list() is [_, "spawn", "fail", ..]) {
-      var known = Catalog()
-      expect rebuild(edit known, "a", log) fails BadLog { line: some(_), .. }
+      expect run_of(log) fails BadLog { line: some(_), .. }
     } else {
       plain.push(plain_log_of(trace))
 
@@ -207,36 +187,28 @@ test "any word will do as a number, except that a thread called fail is refused"
     }
   }
 
-  expect full_report(renumbered) == full_report(plain)
+  expect Study(renumbered).report() == Study(plain).report()
 }
 
 test "what follows a failure changes nothing" (seed: u64, junk: Text) {
   traces = traces_for(seed)
   more = log_of(traces[1], 0) + junk
-  expect full_report(
-    traces.map(trace => log_of(trace, 0) + if trace.has_failed { more } else { "" })
-  ) == full_report(traces.map(trace => log_of(trace, 0)))
+  longer = traces.map(trace => log_of(trace, 0) + if trace.has_failed { more } else { "" })
+  expect Study(longer).report() == Study(traces.map(trace => log_of(trace, 0))).report()
 }
 
 // A log is damaged by changing one of its bytes, or by losing one of its lines.
 test "a damaged log is refused or reported on" (seed: u64, position: u16, new_byte: u8?) {
   traces = traces_for(seed)
-  var known = Catalog(), rebuilt = List<Run>()
-  for index, trace in traces {
-    var log = log_of(trace, 0).into_bytes()
-    if index == Int(position) % traces.size {
-      at = Int(position) % log.size
-      if new_byte is some(byte) {
-        log[at] = byte
-      } else {
-        log.remove_range((log[..at].find_last('\n') else -1) + 1, at + log[at..].find_or_end('\n'))
-      }
-    }
-
-    rebuilt.push(rebuild(edit known, "a", log) catch _ { return })
+  var logs = traces.map(trace => log_of(trace, 0).into_bytes())
+  edit log = logs[Int(position) % logs.size]
+  at = Int(position) % log.size
+  if new_byte is some(byte) {
+    log[at] = byte
+  } else {
+    log.remove_range((log[..at].find_last('\n') else -1) + 1, at + log[at..].find_or_end('\n'))
   }
 
-  (findings, found) = (ranking.rank(known, rebuilt), suspects.rank_interruptions(known, rebuilt))
-  expect report(known, rebuilt, findings, Limits { findings: 1000, counterexamples: 9 }, found)
-    != ""
+  study = study_of_bytes(logs.map(bytes => bytes[..])) catch _ { return }
+  expect study.report(between: true) != ""
 }

@@ -1,8 +1,7 @@
 import ./between_model { interruptions_of }
-import ./helpers { study_of }
+import ./helpers { Study, study_of }
 import ./model { replay }
 import ./programs { Trace, log_of, plain_log_of, traces_for }
-import ./rebuild { rebuild }
 
 // Ranks runs that each begin by starting threads 2, 3 and 4. A finding is written as its label, its
 // three places, and its separation.
@@ -71,10 +70,9 @@ type Shown = (Int, Int, Int, Int?)
 data Summary { lines: List<Text>, rows: List<Text>, separation: Int, examples: List<Shown> }
 
 fn summaries(logs: [Text]) -> List<Summary> {
-  var known = Catalog(), rebuilt = List<Run>()
-  for log in logs { rebuilt.push(rebuild(edit known, "a", log)) }
-  rank_interruptions(known, rebuilt).map(found => Summary {
-    lines: describe(known, found.interruption),
+  study = Study(logs)
+  rank_interruptions(study.catalog, study.runs).map(found => Summary {
+    lines: describe(study.catalog, found.interruption),
     rows: found.rows.map(row => copy row.label),
     separation: found.separation(),
     examples: [found.failing_example, found.passing_example].map(example => {
