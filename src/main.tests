@@ -4,25 +4,44 @@ import ./helpers { log, unpadded }
 import ./programs { line_number, log_of, traces_for }
 import ./report_model { expected_report }
 
-fn with_logs(scene: fn()) {
-  files: List<(Text, Text)> = [
-    ("runs/good.log", log("1 spawn 2 w; 1 write x; 2 read x; pass")),
-    ("runs/bad.log", log("7 spawn 4 w; 4 read y; fail")),
-    ("runs/notes.txt", "not a log"),
-    ("damaged/cut.log", log("1 read x")),
-    ("damaged/orphan.log", log("1 read x; 2 read x; pass")),
-    ("other/notes.txt", "not a log"),
-  ]
+// Each file's path and its text.
+pub type Files = List<(Text, Text)>
 
+// Plays a scene on a machine that has the command and these files.
+fn with_files(files: Files, scene: fn()) {
   scenarios.run(main, autostart: false, files: files.map(file => (file.0[..], file.1.bytes)), scene)
 }
 
-fn refused(exit_code: u8, message: Str) -> CommandResult {
+// Runs the command on these logs, whose lines may be joined by "; ".
+pub fn run_on(logs: Files, options: Str = "") -> CommandResult {
+  var result: CommandResult? = none
+  with_files(logs.map(((name, lines)) => (copy name, lines.replace("; ", "\n") + "\n")), () => {
+    result = run_command("{options} {logs.map(file => file.0).join(" ")}")
+  })
+
+  result else panic("the scene was played")
+}
+
+pub fn reported(report: Str, warning: Str? = none) -> CommandResult {
+  stderr: Text = if warning is some(message) { "breaks-it: {message}\n" } else { "" }
+  CommandResult { exit_code: 0, stdout: "{report}\n", stderr }
+}
+
+pub fn refused(exit_code: u8, message: Str) -> CommandResult {
   CommandResult { exit_code, stderr: "breaks-it: {message}\n" }
 }
 
+const folders: Files = [
+  ("runs/good.log", log("1 spawn 2 w; 1 write x; 2 read x; pass")),
+  ("runs/bad.log", log("7 spawn 4 w; 4 read y; fail")),
+  ("runs/notes.txt", "not a log"),
+  ("damaged/cut.log", log("1 read x")),
+  ("damaged/orphan.log", log("1 read x; 2 read x; pass")),
+  ("other/notes.txt", "not a log"),
+]
+
 test "a folder stands for its logs, and a log that's named twice counts once" with scenarios {
-  with_logs(() => {
+  with_files(folders, () => {
     result = run_command("runs")
     expect result.exit_code == 0 and result.stderr == ""
     expect result.stdout.starts_with("2 runs: 1 failing, 1 passing.\n1 suspect ordering.\n")
@@ -35,7 +54,7 @@ test "a folder stands for its logs, and a log that's named twice counts once" wi
 }
 
 test "every damaged log is named, and there's no report" with scenarios {
-  with_logs(() => {
+  with_files(folders, () => {
     expect run_command("runs damaged") == CommandResult {
       exit_code: 1,
       stderr: """
@@ -48,7 +67,7 @@ test "every damaged log is named, and there's no report" with scenarios {
 }
 
 test "it takes both kinds of run" with scenarios {
-  with_logs(() => {
+  with_files(folders, () => {
     expect run_command("runs/good.log")
       == refused(1, "every run passed, so there's nothing to compare")
     expect run_command("runs/bad.log")
@@ -58,7 +77,7 @@ test "it takes both kinds of run" with scenarios {
 }
 
 test "a wrong command line" with scenarios {
-  with_logs(() => {
+  with_files(folders, () => {
     expect run_command("x") == refused(2, `"x": no such file or folder`)
     expect run_command("").exit_code == 2
     expect run_command("runs --top 0").exit_code == 2
@@ -67,30 +86,11 @@ test "a wrong command line" with scenarios {
 }
 
 test "a reader that goes away ends the tool with 141" with scenarios {
-  with_logs(() => {
+  with_files(folders, () => {
     process = start_command("runs")
     process.close_output()
     expect process.wait_for_exit(1m) == 141
   })
-}
-
-// Each log's name and its lines, which may be joined by "; ".
-type Files = List<(Text, Text)>
-
-fn expect_result(logs: Files, expected: CommandResult, options: Str = "") {
-  files = logs.map(((name, lines)) => (copy name, lines.replace("; ", "\n") + "\n"))
-  scenarios.run(
-    main,
-    autostart: false,
-    files: files.map(file => (file.0[..], file.1.bytes)),
-    () => {
-      expect run_command(options + files.map(file => file.0).join(" ")) == expected
-    },
-  )
-}
-
-fn expect_report(logs: Files, report: Str) {
-  expect_result(logs, CommandResult { exit_code: 0, stdout: "{report}\n" })
 }
 
 const filler_and_user = "1 spawn 2 filler @ main.c:1; 1 spawn 3 user @ main.c:2"
@@ -110,7 +110,7 @@ test "a write isn't missing because its object was the first that its thread met
     ),
   ]
 
-  expect_report(logs, """
+  expect run_on(logs) == reported("""
     2 runs: 1 failing, 1 passing.
     No order of two racing events goes with the failures.
     """)
@@ -132,7 +132,7 @@ test "a run that wrote another object still lacks the write" with scenarios {
     ),
   ]
 
-  expect_report(logs, """
+  expect run_on(logs) == reported("""
     3 runs: 2 failing, 1 passing.
     1 suspect ordering.
 
@@ -180,7 +180,7 @@ test "a read isn't missing because its object was the first that its thread met"
     ),
   ]
 
-  expect_report(logs, """
+  expect run_on(logs) == reported("""
     3 runs: 2 failing, 1 passing.
     1 suspect ordering.
 
@@ -220,7 +220,7 @@ test "a freed address that's used again without a new is refused" with scenarios
   ]
 
   advice = "this object was freed and had no new, so its number may have been reused. Log a new for each object that gets this number"
-  expect_result(logs, refused(1, "p1.log:4: {advice}"))
+  expect run_on(logs) == refused(1, "p1.log:4: {advice}")
 }
 
 test "a use after free is found if the object has a new" with scenarios {
@@ -252,7 +252,7 @@ test "a use after free is found if the object has a new" with scenarios {
     ),
   ]
 
-  expect_report(logs, """
+  expect run_on(logs) == reported("""
     2 runs: 1 failing, 1 passing.
     1 suspect ordering.
 
@@ -313,7 +313,7 @@ test "a chance message in one run doesn't hide a race" with scenarios {
     ),
   ]
 
-  expect_report(logs, """
+  expect run_on(logs) == reported("""
     3 runs: 1 failing, 2 passing.
     1 suspect ordering.
 
@@ -373,7 +373,7 @@ test "a forced run may count against an ordering, but never for it" with scenari
     ("p2.log", "{loader_and_client}; 2 write c @ loader.c:20; 3 read c @ client.c:40; pass"),
   ]
 
-  expect_report(logs, """
+  expect run_on(logs) == reported("""
     4 runs: 2 failing, 2 passing.
     1 suspect ordering.
 
@@ -424,14 +424,10 @@ test "a pair that's forced wherever both happen isn't shown" with scenarios {
     ("p2.log", "{loader_and_client}; 2 write c @ loader.c:20; pass"),
   ]
 
-  expect_report(logs, """
+  expect run_on(logs) == reported("""
     3 runs: 1 failing, 2 passing.
     No order of two racing events goes with the failures.
     """)
-}
-
-fn expect_report_with(options: Str, logs: Files, report: Str) {
-  expect_result(logs, CommandResult { exit_code: 0, stdout: "{report}\n" }, "{options} ")
 }
 
 test "a lost update is one interruption, whichever worker loses it on whichever turn"
@@ -481,7 +477,7 @@ test "a lost update is one interruption, whichever worker loses it on whichever 
     ),
   ]
 
-  expect_report_with("--between --top 1", logs, """
+  expect run_on(logs, "--between --top 1") == reported("""
     4 runs: 2 failing, 2 passing.
     5 suspect orderings, of which this shows 1.
 
@@ -528,7 +524,7 @@ test "a run that failed before C has the interruption" with scenarios {
     ("p2.log", "{start}; 2 write r @ w.c:4; 2 write r @ w.c:5; 3 read r @ r.c:7; pass"),
   ]
 
-  expect_report_with("--between --top 1", logs, """
+  expect run_on(logs, "--between --top 1") == reported("""
     3 runs: 1 failing, 2 passing.
     3 suspect orderings, of which this shows 1.
 
@@ -567,7 +563,7 @@ test "an ordering comes before an interruption that it ties with" with scenarios
     ("p1.log", "{start}; 3 write x @ r.c:1; 2 read x @ l.c:1; 2 read x @ l.c:2; pass"),
   ]
 
-  expect_report_with("--between", logs, """
+  expect run_on(logs, "--between") == reported("""
     2 runs: 1 failing, 1 passing.
     2 suspect orderings.
 
@@ -707,7 +703,7 @@ test "a free between two uses counts for all the objects of one name" with scena
     ),
   ]
 
-  expect_report_with("--between --top 1", logs, """
+  expect run_on(logs, "--between --top 1") == reported("""
     8 runs: 3 failing, 5 passing.
     4 suspect orderings, of which this shows 1.
 
@@ -788,7 +784,7 @@ test "a forced triple only counts against an interruption" with scenarios {
     ("p5.log", "{start}; 3 write x @ close.c:30; 2 read x @ use.c:10; 2 read x @ use.c:11; pass"),
   ]
 
-  expect_report_with("--between --top 1", logs, """
+  expect run_on(logs, "--between --top 1") == reported("""
     9 runs: 4 failing, 5 passing.
     3 suspect orderings, of which this shows 1.
 
@@ -835,7 +831,7 @@ test "a run doesn't lack C if a passing run does without it too" with scenarios 
     ("p3.log", "{start}; 3 read r @ r.c:7; 2 write r @ w.c:4; pass"),
   ]
 
-  expect_report_with("--between --top 1", logs, """
+  expect run_on(logs, "--between --top 1") == reported("""
     4 runs: 1 failing, 3 passing.
     2 suspect orderings, of which this shows 1.
 
@@ -874,7 +870,7 @@ test "three writes aren't an interruption" with scenarios {
     ("p2.log", "{start}; 2 write x @ l.c:1; 2 write x @ l.c:2; 3 write x @ r.c:1; pass"),
   ]
 
-  expect_report_with("--between --top 1", logs, """
+  expect run_on(logs, "--between --top 1") == reported("""
     3 runs: 1 failing, 2 passing.
     2 suspect orderings, of which this shows 1.
 
@@ -950,7 +946,7 @@ test "interruptions that tie go in byte order" with scenarios {
     ),
   ]
 
-  expect_report_with("--between --top 3", logs, """
+  expect run_on(logs, "--between --top 3") == reported("""
     4 runs: 1 failing, 3 passing.
     9 suspect orderings, of which this shows 3.
 
@@ -1063,7 +1059,7 @@ const two_failures: Files = [
 ]
 
 test "--failure leaves out the runs that failed in another way" with scenarios {
-  expect_report_with("--failure cfg", two_failures, """
+  expect run_on(two_failures, "--failure cfg") == reported("""
     2 runs: 1 failing, 1 passing.
     Left out 2 runs that failed in another way.
     1 suspect ordering.
@@ -1097,7 +1093,7 @@ test "--failure leaves out the runs that failed in another way" with scenarios {
 }
 
 test "--failure finds its text anywhere in a message" with scenarios {
-  expect_report_with("--failure 'no db'", two_failures, """
+  expect run_on(two_failures, "--failure 'no db'") == reported("""
     3 runs: 2 failing, 1 passing.
     Left out 1 run that failed in another way.
     1 suspect ordering.
@@ -1132,7 +1128,7 @@ test "--failure finds its text anywhere in a message" with scenarios {
 test "a timeline ends with the first failure that matches" with scenarios {
   checks = "fail port is 0; fail no cfg: host is empty; fail no cfg: user is empty"
   logs: Files = [("a.log", "{cfg_and_db}; {open_db}; {read_cfg}; {checks}"), two_failures[3]]
-  expect_report_with("--failure 'no cfg'", logs, """
+  expect run_on(logs, "--failure 'no cfg'") == reported("""
     2 runs: 1 failing, 1 passing.
     1 suspect ordering.
 
@@ -1179,7 +1175,7 @@ test "--failure isn't a pattern, and works with the other options" with scenario
     ("f.log", "{start}; {read_3}; {write_3}; {read_2}; {write_2}; # {wrong}; pass"),
   ]
 
-  expect_report_with("--between --failure 1.5 --top 1", logs, """
+  expect run_on(logs, "--between --failure 1.5 --top 1") == reported("""
     4 runs: 2 failing, 2 passing.
     Left out 2 runs that failed in another way.
     2 suspect orderings, of which this shows 1.
@@ -1220,7 +1216,7 @@ test "a run that's left out doesn't settle a tie" with scenarios {
     ("c.log", "{cfg_and_db}; {load_cfg}; {open_db}; {read_cfg}; {read_db}; pass"),
   ]
 
-  expect_report_with("--failure 'not ready' --top 1", logs, """
+  expect run_on(logs, "--failure 'not ready' --top 1") == reported("""
     2 runs: 1 failing, 1 passing.
     Left out 1 run that failed in another way.
     2 suspect orderings, of which this shows 1.
@@ -1254,40 +1250,34 @@ test "a run that's left out doesn't settle a tie" with scenarios {
 }
 
 test "there's no report if no failure matches" with scenarios {
-  expect_result(two_failures, refused(1, "no failure matches"), "--failure 'No db' ")
+  expect run_on(two_failures, "--failure 'No db'") == refused(1, "no failure matches")
 }
 
 test "an empty --failure is a wrong option" with scenarios {
-  expect_result(two_failures, refused(2, "--failure: can't be empty (see --help)"), "--failure '' ")
+  expect run_on(two_failures, "--failure ''")
+    == refused(2, "--failure: can't be empty (see --help)")
 }
 
 test "a bad log stops the report, even if it would be left out" with scenarios {
   logs = two_failures + [("e.log", "{cfg_and_db}; 4 read 7 @ main.c:6; fail disk full")]
   problem = "no earlier line spawns this thread, so it can't be matched with other runs"
-  expect_result(logs, refused(1, "e.log:5: {problem}"), "--failure cfg ")
+  expect run_on(logs, "--failure cfg") == refused(1, "e.log:5: {problem}")
 }
 
 test "it takes both kinds of run, whichever failures match" with scenarios {
   (logs, verdict) = each((copy two_failures[..3], "failed"), (copy two_failures[3..], "passed"))
-  expect_result(
-    logs,
-    refused(1, "every run {verdict}, so there's nothing to compare"),
-    "--failure {each("no", "cfg", "disk")} ",
-  )
+  expect run_on(logs, "--failure {each("no", "cfg", "disk")}")
+    == refused(1, "every run {verdict}, so there's nothing to compare")
 }
 
-const gap_warning = "breaks-it: in 1 run, the events between the first failure and the matching one count as not having happened\n"
+const gap_warning =
+  "in 1 run, the events between the first failure and the matching one count as not having happened"
 
 test "nothing after the first failure is blamed for a later one, and it says so" with scenarios {
   start = "{cfg_and_db}; {load_cfg}; {read_cfg}"
   logs: Files = [("a.log", "{start}; fail port is 0; {read_db}; fail no db"), two_failures[3]]
-  expected = CommandResult {
-    exit_code: 0,
-    stdout: "2 runs: 1 failing, 1 passing.\nNo order of two racing events goes with the failures.\n",
-    stderr: gap_warning,
-  }
-
-  expect_result(logs, expected, "--failure db ")
+  report = "2 runs: 1 failing, 1 passing.\nNo order of two racing events goes with the failures."
+  expect run_on(logs, "--failure db") == reported(report, warning: gap_warning)
 }
 
 // Rewrites the model's report, whose runs each end with a bare `fail`. That line now has `message`,
@@ -1348,26 +1338,24 @@ test "the report on one failure agrees with the model's on just the runs that ar
     with_failures(expected_report(traces, 1000, 2, between), message, aftermath.lines().size + 1)
   expected.insert(1, "Left out {traces.size} runs that failed in another way.")
   options = "--top 1000 --counterexamples 2 {if between { "--between" } else { "" }}"
-  scenarios.run(main, autostart: false, files: logs.map(file => (file.0[..], file.1.bytes)), () => {
-    result = run_command("--failure cfg {options} {logs.map(file => file.0).join(" ")}")
-    expect result.exit_code == 0
+  result = run_on(logs, "--failure cfg {options}")
+  expect result.exit_code == 0
 
-    // "By then" means the line just above, which has to be the one where the run's events end.
-    var events_end = 0
-    lines = unpadded(result.stdout).lines()
-    for at, line in lines {
-      if line.strip_prefix("Failing run ")?.trim_suffix(".log:").to_int() is some(index) {
-        events_end = line_number(traces[index].acts.size)
-      }
-
-      if line.ends_with("by then.") {
-        expect lines[at - 1].cut_text("on line ").1?.split_in(ascii_set(".:")).first()
-          == "{events_end}"
-      }
+  // "By then" means the line just above, which has to be the one where the run's events end.
+  var events_end = 0
+  lines = unpadded(result.stdout).lines()
+  for at, line in lines {
+    if line.strip_prefix("Failing run ")?.trim_suffix(".log:").to_int() is some(index) {
+      events_end = line_number(traces[index].acts.size)
     }
 
-    expect unpadded(result.stdout) == unpadded(expected.join("\n"))
-  })
+    if line.ends_with("by then.") {
+      expect lines[at - 1].cut_text("on line ").1?.split_in(ascii_set(".:")).first()
+        == "{events_end}"
+    }
+  }
+
+  expect unpadded(result.stdout) == unpadded(expected.join("\n"))
 }
 
 const a_and_b = "0 spawn 1 a @ m:1; 0 spawn 2 b @ m:2"
@@ -1381,7 +1369,7 @@ test "an object's number with an @ in it is refused" with scenarios {
     ("p1.log", "{a_and_b}; 1 write Cfg@1b6d @ A.java:1; 2 read Cfg@1b6d @ A.java:2; pass"),
   ]
 
-  expect_result(logs, refused(1, "f1.log:3: {second_at}\nbreaks-it: p1.log:3: {second_at}"))
+  expect run_on(logs) == refused(1, "f1.log:3: {second_at}\nbreaks-it: p1.log:3: {second_at}")
 }
 
 test "two events on one line are refused" with scenarios {
@@ -1390,7 +1378,7 @@ test "two events on one line are refused" with scenarios {
     ("p1.log", "{a_and_b}; 1 write x @ w:1; 2 read y @ r:0; 2 read x @ r:1; pass"),
   ]
 
-  expect_result(logs, refused(1, "f1.log:3: {second_at}"))
+  expect run_on(logs) == refused(1, "f1.log:3: {second_at}")
 }
 
 test "a second @ is fine inside a word, in a comment, in a failure and after one" with scenarios {
@@ -1418,7 +1406,7 @@ test "a second @ is fine inside a word, in a comment, in a failure and after one
     ),
   ]
 
-  expect_report(logs, """
+  expect run_on(logs) == reported("""
     2 runs: 1 failing, 1 passing.
     1 suspect ordering.
 
@@ -1478,7 +1466,7 @@ test "one object's race doesn't hide another's at the same places" with scenario
     ),
   ]
 
-  expect_report(logs, """
+  expect run_on(logs) == reported("""
     2 runs: 1 failing, 1 passing.
     2 suspect orderings.
 
@@ -1587,7 +1575,7 @@ test "objects of one name make one finding, and so do all that have no new" with
     ),
   ]
 
-  expect_report(logs, """
+  expect run_on(logs) == reported("""
     2 runs: 1 failing, 1 passing.
     4 suspect orderings.
 
@@ -1742,7 +1730,7 @@ test "a timeline doesn't say that B hadn't happened by a later failure" with sce
     ),
   ]
 
-  stdout = """
+  report = """
     2 runs: 1 failing, 1 passing.
     1 suspect ordering.
 
@@ -1772,14 +1760,9 @@ test "a timeline doesn't say that B hadn't happened by a later failure" with sce
          B     7  main/a  writes db   a:2
          A     8  main/b  reads db    b:2
          It passed on line 9.
-
     """
 
-  expect_result(
-    logs,
-    CommandResult { exit_code: 0, stdout, stderr: gap_warning },
-    "--failure 'no db' ",
-  )
+  expect run_on(logs, "--failure 'no db'") == reported(report, warning: gap_warning)
 }
 
 test "a timeline doesn't say that C hadn't happened by a later failure" with scenarios {
@@ -1823,7 +1806,7 @@ test "a timeline doesn't say that C hadn't happened by a later failure" with sce
     ),
   ]
 
-  stdout = """
+  report = """
     3 runs: 1 failing, 2 passing.
     3 suspect orderings, of which this shows 1.
 
@@ -1852,14 +1835,9 @@ test "a timeline doesn't say that C hadn't happened by a later failure" with sce
          C     5  main/a  writes total  a:2
          B     6  main/b  writes total  b:1
          It passed on line 7.
-
     """
 
-  expect_result(
-    logs,
-    CommandResult { exit_code: 0, stdout, stderr: gap_warning },
-    "--between --failure total --top 1 ",
-  )
+  expect run_on(logs, "--between --failure total --top 1") == reported(report, warning: gap_warning)
 }
 
 test "a timeline names the first failure even if it has both events" with scenarios {
@@ -1890,7 +1868,7 @@ test "a timeline names the first failure even if it has both events" with scenar
     ),
   ]
 
-  expect_report_with("--failure total", logs, """
+  expect run_on(logs, "--failure total") == reported("""
     2 runs: 1 failing, 1 passing.
     1 suspect ordering.
 
