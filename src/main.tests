@@ -1,8 +1,8 @@
 // These tests run the real main on a simulated machine.
 import server/scenarios { CommandResult, run_command, start_command }
 import ./helpers { log, unpadded }
-import ./programs { line_number, log_of, traces_for }
-import ./report_model { expected_report }
+import ./programs { Trace, line_number, log_of, traces_for }
+import ./report_model { Request, expected_report }
 
 // Each file's path and its text.
 pub type Files = List<(Text, Text)>
@@ -1280,63 +1280,38 @@ test "nothing after the first failure is blamed for a later one, and it says so"
   expect run_on(logs, "--failure db") == reported(report, warning: gap_warning)
 }
 
-// Rewrites the model's report, whose runs each end with a bare `fail`. That line now has `message`,
-// and the first failure with cfg in it is either that one, or else `distance` lines later.
-fn with_failures(report: Str, message: Str, distance: Int) -> List<Text> {
-  var lines = List<Text>(), last_line: Text? = none
-  said: Text = if message.is_empty() { "." } else { ": {message}" }
-  for line in report.lines() {
-    if line.starts_with("Passing run") and last_line.take() is some(ending) { lines.push(ending) }
-    first = line.strip_prefix("It failed on line ")?.trim_suffix(".").to_int() else {
-      lines.push(line)
-      continue
-    }
-
-    if message.contains("cfg") {
-      lines.push("It failed on line {first}{said}")
-    } else {
-      lines.push("Its events end at its first failure, on line {first}{said}")
-      last_line = "It failed on line {first + distance}: no cfg yet"
-    }
-  }
-
-  lines
+table FirstFailure | message: Str {
+  bare             | ""
+  other            | "slow"
+  matching         | "bad cfg"
 }
 
-type FirstFailure = bare | other | matching
-
-// The model sees neither the runs that are left out, nor anything after a run's first failure.
+// The model doesn't see the runs that are left out, and takes no event from after a first failure.
 test "the report on one failure agrees with the model's on just the runs that are kept" (
   seed: u64,
   between: Bool,
   first_failure: FirstFailure,
 ) with scenarios {
-  traces = traces_for(seed, is_busy: between)
-  message = match first_failure {
-    :bare => ""
-    :other => "slow"
-    :matching => "bad cfg"
-  }
+  plain = traces_for(seed, is_busy: between)
+  aftermath = (log_of(plain[1], seed) + "fail no db\nfail no cfg yet\nfail no cfg").lines()
+    .map(line => copy line)
+  traces = plain.map(trace => {
+    if trace.has_failed {
+      Trace { ..trace, message: first_failure.message, aftermath }
+    } else {
+      trace
+    }
+  })
 
-  aftermath = log_of(traces[1], seed) + "fail no db\n"
   var logs = Files()
   for index, trace in traces {
-    ending = if trace.has_failed {
-      " {message}\n{aftermath}fail no cfg yet\nfail no cfg"
-    } else {
-      ""
-    }
-
-    logs.push(("{index}.log", "{log_of(trace, seed).trim_end()}{ending}\n"))
+    logs.push(("{index}.log", log_of(trace, seed)))
 
     // This one is read first, and has the same program's events in another order.
-    other = traces[traces.size - 1 - index]
+    other = plain[plain.size - 1 - index]
     logs.push(("{index}-other.log", log_of(other, seed) + "fail no db\n# fail no cfg\n"))
   }
 
-  var expected =
-    with_failures(expected_report(traces, 1000, 2, between), message, aftermath.lines().size + 1)
-  expected.insert(1, "Left out {traces.size} runs that failed in another way.")
   options = "--top 1000 --counterexamples 2 {if between { "--between" } else { "" }}"
   result = run_on(logs, "--failure cfg {options}")
   expect result.exit_code == 0
@@ -1355,7 +1330,8 @@ test "the report on one failure agrees with the model's on just the runs that ar
     }
   }
 
-  expect unpadded(result.stdout) == unpadded(expected.join("\n"))
+  request = Request { top: 1000, most_names: 2, between, failure: "cfg", left_out: plain.size }
+  expect unpadded(result.stdout) == unpadded(expected_report(traces, request))
 }
 
 const a_and_b = "0 spawn 1 a @ m:1; 0 spawn 2 b @ m:2"

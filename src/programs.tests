@@ -5,7 +5,9 @@ import random
 // `action` is a log's word. `target` is a thread's true name or an object's. Only a message may
 // have an `id`.
 pub data Act { thread: Text, action: Text, target: Text, id: Text, place: Text }
-pub data Trace { acts: List<Act>, has_failed: Bool }
+
+// A run that has failed may have a `message`, and its log may go on with the lines in `aftermath`.
+pub data Trace { acts: List<Act>, has_failed: Bool, message: Text = "", aftermath: List<Text> = [] }
 
 // Each thread, and its creator. A creator starts its threads in this order.
 const family: List<(Text, Text)> = [
@@ -269,11 +271,13 @@ fn line_of(act: Act, thread: Str, target: Str, id: Str) -> Text {
 
 // Blank lines keep a line's number from being its event's.
 fn written(lines: [Text], trace: Trace) -> Text {
+  verdict: Text = if trace.has_failed { "fail {trace.message}" } else { "pass" }
   var log = ""
-  for index, line in lines + [if trace.has_failed { "fail\n" } else { "pass\n" }] {
+  for index, line in lines + ["{verdict.trim_end()}\n"] {
     log.add(if index % 4 == 3 { "\n{line}" } else { line })
   }
 
+  for line in trace.aftermath { log.add("{line}\n") }
   log
 }
 

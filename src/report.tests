@@ -1,7 +1,7 @@
 import ./helpers { Study, run_of, study_of, study_of_bytes, unpadded }
 import ./programs { log_of, logs_of, plain_log_of, renumbered_log_of, traces_for }
 import ./rebuild { BadLog }
-import ./report_model { expected_report }
+import ./report_model { Request, expected_report }
 
 const good = "2 write x @ set; 3 read x @ get"
 const bad = "3 read x @ get; 2 write x @ set"
@@ -93,7 +93,8 @@ test "the whole report agrees with the model" (seed: u64, top: Few?, counterexam
   traces = traces_for(seed)
   limits = Limits { findings: top else 1000, counterexamples }
   printed = Study(traces.map(trace => log_of(trace, seed))).report(limits)
-  expect unpadded(printed) == unpadded(expected_report(traces, limits.findings, counterexamples))
+  request = Request { top: limits.findings, most_names: counterexamples }
+  expect unpadded(printed) == unpadded(expected_report(traces, request))
 }
 
 // Each log has its own numbers and goes on after its failure, and the model sees neither.
@@ -112,13 +113,15 @@ test "the whole report with interruptions agrees with the model" (
     )
   }
 
+  request = Request { top: limits.findings, most_names: counterexamples, between: true }
   expect unpadded(Study(logs).report(limits, between: true))
-    == unpadded(expected_report(traces, limits.findings, counterexamples, between: true))
+    == unpadded(expected_report(traces, request))
 }
 
 test "the model's reports have every kind of line" {
+  request = Request { top: 1000, most_names: 1 }
   reports = List
-    .filled_by(150, seed => unpadded(expected_report(traces_for(u64(seed)), 1000, 1)))
+    .filled_by(150, seed => unpadded(expected_report(traces_for(u64(seed)), request)))
     .join("\n")
   for part in [
     "A, then B", "A, and no B", "B, then A", "B, and no A", "no evidence", "No counterexamples",

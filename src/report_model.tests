@@ -7,17 +7,32 @@ import ./programs { Trace, is_declared, line_number }
 // A finding's lines, after the one that has its title and its separation.
 data Section { score: Int, title: Text, lines: List<Text> }
 
-pub fn expected_report(traces: [Trace], top: Int, most_names: Int, between: Bool = false) -> Text {
+// The command's options. The model is only given the runs that `failure` keeps, and the number that
+// it leaves out. An empty `failure` matches any.
+pub data Request {
+  top: Int,
+  most_names: Int,
+  between: Bool = false,
+  failure: Text = "",
+  left_out: Int = 0,
+}
+
+pub fn expected_report(traces: [Trace], request: Request) -> Text {
+  top = request.top
   runs = traces.map(replay)
   failing = traces.count(trace => trace.has_failed)
   passing = traces.size - failing
-  var ranked = ranking_of(traces).map(((a, b)) => ordering_section(runs, a, b, most_names))
-  for suspect in if between { interruptions_of(runs) } else { [] } {
+  var ranked = ranking_of(traces).map(((a, b)) => ordering_section(runs, a, b, request))
+  for suspect in if request.between { interruptions_of(runs) } else { [] } {
     at = ranked.count(section => section.score >= suspect.score())
-    ranked.insert(at, interruption_section(runs, suspect, most_names))
+    ranked.insert(at, interruption_section(runs, suspect, request))
   }
 
   var lines: List<Text> = ["{traces.size} runs: {failing} failing, {passing} passing."]
+  if request.left_out > 0 {
+    lines.push("Left out {runs_word(request.left_out)} that failed in another way.")
+  }
+
   lines.push(match ranked.size {
     0 => "No order of two racing events goes with the failures."
     1 => "1 suspect ordering."
@@ -34,7 +49,9 @@ pub fn expected_report(traces: [Trace], top: Int, most_names: Int, between: Bool
   lines.join("\n")
 }
 
-fn ordering_section(runs: [Replay], a: Key, b: Key, most_names: Int) -> Section {
+fn runs_word(count: Int) -> Text { "{count} run{if count > 1 { "s" } else { "" }}" }
+
+fn ordering_section(runs: [Replay], a: Key, b: Key, request: Request) -> Section {
   rows = runs.map(run => run.row(a, b))
   var lines: List<Text> = ["A: {operation(a)}", "B: {operation(b)}"]
   lines += counts(runs, rows, [
@@ -42,26 +59,26 @@ fn ordering_section(runs: [Replay], a: Key, b: Key, most_names: Int) -> Section 
   ])
   forced = runs.count(run => run.forces(a, b))
   if forced > 0 {
-    lines.push("A and B are forced into order in {forced} run{if forced > 1 { "s" } else { "" }}.")
+    lines.push("A and B are forced into order in {runs_word(forced)}.")
   }
 
-  lines += counterexamples(runs, rows, most_names)
-  lines += timeline(runs, runs_in(runs, rows, true, row => row.starts_with("A")), a, b)
-  lines += timeline(runs, runs_in(runs, rows, false, row => row == "B, then A"), a, b)
+  lines += counterexamples(runs, rows, request.most_names)
+  lines += timeline(runs, runs_in(runs, rows, true, row => row.starts_with("A")), a, b, request)
+  lines += timeline(runs, runs_in(runs, rows, false, row => row == "B, then A"), a, b, request)
   Section { score: score(votes_on(runs, a, b)), title: "A with no earlier B", lines }
 }
 
-fn interruption_section(runs: [Replay], suspect: Suspect, most_names: Int) -> Section {
+fn interruption_section(runs: [Replay], suspect: Suspect, request: Request) -> Section {
   rows = suspect.runs.map(run => run.row())
   var lines = suspect.lines()
   lines += counts(runs, rows, ["A, B, then C", "A, B, and no C", "no B between", "no evidence"])
-  lines += counterexamples(runs, rows, most_names)
+  lines += counterexamples(runs, rows, request.most_names)
   for has_failed in [true, false] {
     (number, shown) = suspect.shown(has_failed) else panic("it's ranked")
     var marks = Map<Int, Text>.of_pairs([(shown.a, "A"), (shown.b, "B")])
     if shown.c is some(c) { marks[c] = "C" }
     lines += events(runs[number], number, marks, none)
-    if shown.c is none { lines.push("C had not happened by then.") }
+    lines += ending(runs[number].trace, if shown.c is none { "C" } else { none }, request.failure)
   }
 
   Section { score: suspect.score(), title: "B between A and C", lines }
@@ -129,7 +146,7 @@ fn verb(action: Str) -> Text {
 }
 
 // Of the candidates that don't force A and B, shows the first in which they're closest.
-fn timeline(runs: [Replay], candidates: [Int], a: Key, b: Key) -> List<Text> {
+fn timeline(runs: [Replay], candidates: [Int], a: Key, b: Key, request: Request) -> List<Text> {
   unforced = candidates.filter(candidate => not runs[candidate].forces(a, b))
   number = unforced.sorted_by(candidate => gap(runs[candidate], a, b))[0]
   run = runs[number]
@@ -137,12 +154,11 @@ fn timeline(runs: [Replay], candidates: [Int], a: Key, b: Key) -> List<Text> {
   marks[run.keys.find(a) else panic("both kinds of run have A")] = "A"
   if run.keys.find(b) is some(at) {
     marks[at] = "B"
-    return events(run, number, marks, none)
+    return events(run, number, marks, none) + ending(run.trace, none, request.failure)
   }
 
-  var lines = events(run, number, marks, run.progress_of(b.kind.thread))
-  lines.push("B had not happened by then.")
-  lines
+  events(run, number, marks, run.progress_of(b.kind.thread))
+    + ending(run.trace, "B", request.failure)
 }
 
 // Shows the marked acts, of which A is listed first, their neighbors, and perhaps one more.
@@ -174,10 +190,28 @@ fn events(run: Replay, number: Int, marks: Map<Int, Text>, extra: Int?) -> List<
     lines.push("{mark} {line_number(at)} {act.thread} {what} {act.place}")
   }
 
-  lines.push(
-    "It {if run.trace.has_failed { "failed" } else { "passed" }} on line {line_number(acts.size)}."
-  )
   lines
+}
+
+// Says where a run's events end, which one was `missing` by then, and what the verdict was.
+fn ending(trace: Trace, missing: Str?, failure: Str) -> List<Text> {
+  end = line_number(trace.acts.size)
+  by_then: List<Text> = if missing is some(mark) {
+    ["{mark} had not happened by then."]
+  } else {
+    []
+  }
+
+  if not trace.has_failed { return ["It passed on line {end}."] + by_then }
+
+  said: Text = if trace.message == "" { "." } else { ": {trace.message}" }
+  if trace.message.contains(failure) { return ["It failed on line {end}{said}"] + by_then }
+
+  later = trace.aftermath.find_where(line => line.strip_prefix("fail ")?.contains(failure) == true)
+    else panic("the run is kept")
+  ["Its events end at its first failure, on line {end}{said}"]
+    + by_then
+    + ["It failed on line {end + later + 1}: {trace.aftermath[later].trim_prefix("fail ")}"]
 }
 
 fn gap(run: Replay, a: Key, b: Key) -> Int {
