@@ -1,7 +1,7 @@
 // The whole command, with --failure.
 import server/scenarios
 import ./helpers { unpadded }
-import ./main { Files, refused, reported, run_on }
+import ./main { Files, cfg_start, refused, reported, run_on }
 import ./programs { Trace, line_number, log_of, traces_for }
 import ./report_model { Request, expected_report }
 
@@ -498,4 +498,45 @@ test "the report on one failure agrees with the model's on just the runs that ar
 
   request = Request { top: 1000, most_names: 2, between, failure: "cfg", left_out: plain.size }
   expect unpadded(result.stdout) == unpadded(expected_report(traces, request))
+}
+
+test "the last --failure is the one that counts" with scenarios {
+  logs: Files = [
+    ("f1.log", "{cfg_start}; 2 read c @ use.c:9; fail slow; 1 write c @ load.c:5; fail no cfg"),
+    ("f2.log", "{cfg_start}; 1 write c @ load.c:5; fail no db"),
+    ("p1.log", "{cfg_start}; 1 write c @ load.c:5; 2 read c @ use.c:9; pass"),
+  ]
+
+  expect run_on(logs, "--failure db --failure cfg") == reported(
+    """
+      2 runs: 1 failing, 1 passing.
+      Left out 1 run that failed in another way.
+      1 suspect ordering.
+
+      1. A with no earlier B: separation 100.0%
+         A: main/client reads cfg at use.c:9
+         B: main/loader writes cfg at load.c:5
+
+                      failing  passing
+         A, and no B        1        0
+         B, then A          0        1
+
+         No counterexamples.
+
+         Failing run f1.log:
+              line  thread       event               place
+                 2  main         starts main/loader  m.c:2
+           A     4  main/client  reads cfg           use.c:9
+           Its events end at its first failure, on line 5: slow
+           B had not happened by then.
+           It failed on line 7: no cfg
+
+         Passing run p1.log:
+              line  thread       event       place
+           B     4  main/loader  writes cfg  load.c:5
+           A     5  main/client  reads cfg   use.c:9
+           It passed on line 6.
+      """,
+    warning: gap_warning,
+  )
 }

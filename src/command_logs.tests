@@ -1,6 +1,6 @@
 // The whole command, on logs that are damaged or oddly written.
 import server/scenarios
-import ./main { Files, refused, reported, run_on }
+import ./main { Files, cfg_start, refused, reported, run_on }
 
 const a_and_b = "0 spawn 1 a @ m:1; 0 spawn 2 b @ m:2"
 
@@ -88,4 +88,60 @@ test "a freed address that's used again without a new is refused" with scenarios
 
   advice = "this object was freed and had no new, so its number may have been reused. Log a new for each object that gets this number"
   expect run_on(logs) == refused(1, "p1.log:4: {advice}")
+}
+
+test "a log may have a byte-order mark, CR LF, comments and a thread called #2" with scenarios {
+  failing = "# run 1; 0 new c cfg @ m.c:1; 0 spawn 1 loader @ m.c:2; 0 spawn #2 client @ m.c:3; #2 read c @ use.c:9; fail no cfg"
+  logs: Files = [
+    ("f1.log", "\u{feff}{failing.replace("; ", "\r\n")}\r"),
+    ("p1.log", "# run 2; {cfg_start}; 1 write c @ load.c:5; 2 read c @ use.c:9; pass"),
+  ]
+
+  expect run_on(logs) == reported("""
+    2 runs: 1 failing, 1 passing.
+    1 suspect ordering.
+
+    1. A with no earlier B: separation 100.0%
+       A: main/client reads cfg at use.c:9
+       B: main/loader writes cfg at load.c:5
+
+                    failing  passing
+       A, and no B        1        0
+       B, then A          0        1
+
+       No counterexamples.
+
+       Failing run f1.log:
+            line  thread       event               place
+               3  main         starts main/loader  m.c:2
+         A     5  main/client  reads cfg           use.c:9
+         It failed on line 6: no cfg
+         B had not happened by then.
+
+       Passing run p1.log:
+            line  thread       event       place
+         B     5  main/loader  writes cfg  load.c:5
+         A     6  main/client  reads cfg   use.c:9
+         It passed on line 7.
+    """)
+}
+
+test "a lock that two threads hold is refused at its line" with scenarios {
+  logs: Files = [
+    ("f1.log", "{cfg_start}; 1 lock m @ a.c:1; 2 lock m @ b.c:1; fail"),
+    ("p1.log", "{cfg_start}; pass"),
+  ]
+
+  expect run_on(logs) == refused(1, "f1.log:5: another thread still holds this lock")
+}
+
+test "a log with no verdict stops the report on the others" with scenarios {
+  logs: Files = [
+    ("cut.log", "{cfg_start}; 1 write c @ load.c:5"),
+    ("f1.log", "{cfg_start}; 2 read c @ use.c:9; fail"),
+    ("p1.log", "{cfg_start}; 1 write c @ load.c:5; 2 read c @ use.c:9; pass"),
+  ]
+
+  expect run_on(logs)
+    == refused(1, "cut.log: there's no pass or fail line, so the log may be cut short")
 }

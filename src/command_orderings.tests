@@ -590,3 +590,178 @@ test "objects of one name make one finding, and so do all that have no new" with
          It passed on line 19.
     """)
 }
+
+test "a timeline names an object's creator, a message's sender and the locks that are held"
+    with scenarios {
+  logs: Files = [
+    (
+      "f1.log",
+      """
+        0 new m outer @ m.c:1
+        0 new k inner @ m.c:2
+        0 new q jobs @ m.c:3
+        0 spawn 1 w @ m.c:4
+        0 spawn 2 w @ m.c:4
+        2 new b box @ w.c:1
+        2 send q a @ w.c:2
+        2 send q b @ w.c:2
+        1 recv q b @ w.c:3
+        1 read b @ w.c:4
+        2 lock m @ w.c:5
+        2 lock k @ w.c:6
+        2 lock m @ w.c:7
+        2 write b @ w.c:8
+        2 unlock m @ w.c:9
+        2 unlock k @ w.c:10
+        2 unlock m @ w.c:11
+        0 join 1 @ m.c:5
+        fail empty box
+        """,
+    ),
+    (
+      "p1.log",
+      """
+        0 new m outer @ m.c:1
+        0 new k inner @ m.c:2
+        0 new q jobs @ m.c:3
+        0 spawn 1 w @ m.c:4
+        0 spawn 2 w @ m.c:4
+        2 new b box @ w.c:1
+        2 send q a @ w.c:2
+        2 send q b @ w.c:2
+        1 recv q b @ w.c:3
+        2 lock m @ w.c:5
+        2 lock k @ w.c:6
+        2 lock m @ w.c:7
+        2 write b @ w.c:8
+        2 unlock m @ w.c:9
+        2 unlock k @ w.c:10
+        2 unlock m @ w.c:11
+        1 read b @ w.c:4
+        0 join 1 @ m.c:5
+        pass
+        """,
+    ),
+  ]
+
+  expect run_on(logs) == reported("""
+    2 runs: 1 failing, 1 passing.
+    1 suspect ordering.
+
+    1. A with no earlier B: separation 100.0%
+       A: main/w reads box of main/w#2 at w.c:4
+       B: main/w#2 writes box of main/w#2 at w.c:8
+
+                  failing  passing
+       A, then B        1        0
+       B, then A        0        1
+
+       No counterexamples.
+
+       Failing run f1.log:
+            line  thread    event                                            place
+               9  main/w    receives from jobs, sent by main/w#2 on line 8   w.c:3
+         A    10  main/w    reads box of main/w#2                            w.c:4
+              13  main/w#2  locks outer                                      w.c:7
+         B    14  main/w#2  writes box of main/w#2, holding outer and inner  w.c:8
+              15  main/w#2  unlocks outer                                    w.c:9
+         It failed on line 19: empty box
+
+       Passing run p1.log:
+            line  thread    event                                            place
+               9  main/w    receives from jobs, sent by main/w#2 on line 8   w.c:3
+              12  main/w#2  locks outer                                      w.c:7
+         B    13  main/w#2  writes box of main/w#2, holding outer and inner  w.c:8
+              14  main/w#2  unlocks outer                                    w.c:9
+         A    17  main/w    reads box of main/w#2                            w.c:4
+         It passed on line 19.
+    """)
+}
+
+test "a loop's finding says which turn, and what has no NAME goes by its place" with scenarios {
+  logs: Files = [
+    (
+      "f1.log",
+      """
+        0 new x @ m.c:1
+        0 spawn 1 @ m.c:2
+        0 spawn 2 @ m.c:3
+        1 write x @ w.c:1
+        2 read x @ r.c:1
+        1 write x @ w.c:1
+        1 write x @ w.c:1
+        fail
+        """,
+    ),
+    (
+      "f2.log",
+      """
+        0 new x @ m.c:1
+        0 spawn 1 @ m.c:2
+        0 spawn 2 @ m.c:3
+        2 read x @ r.c:1
+        1 write x @ w.c:1
+        1 write x @ w.c:1
+        1 write x @ w.c:1
+        fail
+        """,
+    ),
+    (
+      "p1.log",
+      """
+        0 new x @ m.c:1
+        0 spawn 1 @ m.c:2
+        0 spawn 2 @ m.c:3
+        1 write x @ w.c:1
+        1 write x @ w.c:1
+        2 read x @ r.c:1
+        1 write x @ w.c:1
+        pass
+        """,
+    ),
+    (
+      "p2.log",
+      """
+        0 new x @ m.c:1
+        0 spawn 1 @ m.c:2
+        0 spawn 2 @ m.c:3
+        1 write x @ w.c:1
+        1 write x @ w.c:1
+        1 write x @ w.c:1
+        2 read x @ r.c:1
+        pass
+        """,
+    ),
+  ]
+
+  expect run_on(logs) == reported("""
+    4 runs: 2 failing, 2 passing.
+    1 suspect ordering.
+
+    1. A with no earlier B: separation 100.0%
+       A: main/(m.c:3) reads (m.c:1) at r.c:1
+       B: main/(m.c:2) writes (m.c:1) at w.c:1, for the 2nd time
+
+                  failing  passing
+       A, then B        2        0
+       B, then A        0        2
+
+       No counterexamples.
+
+       Failing run f1.log:
+            line  thread        event           place
+               4  main/(m.c:2)  writes (m.c:1)  w.c:1
+         A     5  main/(m.c:3)  reads (m.c:1)   r.c:1
+         B     6  main/(m.c:2)  writes (m.c:1)  w.c:1
+               7  main/(m.c:2)  writes (m.c:1)  w.c:1
+         It failed on line 8.
+
+       Passing run p1.log:
+            line  thread        event           place
+               4  main/(m.c:2)  writes (m.c:1)  w.c:1
+         B     5  main/(m.c:2)  writes (m.c:1)  w.c:1
+         A     6  main/(m.c:3)  reads (m.c:1)   r.c:1
+               7  main/(m.c:2)  writes (m.c:1)  w.c:1
+         It passed on line 8.
+    """)
+}
