@@ -6,11 +6,10 @@ matters. A run fails if the last worker reads the config before the first has re
 
 usage: large.py [RUNS WORKERS STEPS]
 """
-import os
 import random
-import subprocess
 import sys
-import time
+
+from harness import run, write_logs
 
 RUNS, WORKERS, STEPS = map(int, sys.argv[1:] or (300, 4, 500))
 
@@ -52,18 +51,13 @@ def one_run(rng):
 
 
 rng = random.Random(1)
-os.makedirs("runs")
-failing = events = 0
-for number in range(RUNS):
-    lines = one_run(rng)
-    failing += lines[-1] != "pass"
-    events += len(lines) - 1
-    with open(f"runs/{number}.log", "w") as log:
-        log.write("\n".join(lines) + "\n")
+logs = ["\n".join(one_run(rng)) + "\n" for _ in range(RUNS)]
+failing = sum(not log.endswith("pass\n") for log in logs)
+events = sum(log.count("\n") - 1 for log in logs)
+write_logs(logs)
 
-start = time.monotonic()
-report = subprocess.run([os.environ["PROGRAM"], "runs"], check=True, stdout=subprocess.PIPE, text=True).stdout
-print(f"{events:,} events in {time.monotonic() - start:.1f} s")
+report, seconds, _ = run("runs")
+print(f"{events:,} events in {seconds:.1f} s")
 
 assert report.startswith(f"{RUNS:,} runs: {failing:,} failing, {RUNS - failing:,} passing.\n"), report
 assert f"""

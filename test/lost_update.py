@@ -4,10 +4,9 @@
 Eight workers read and write one counter, in ever-changing orders. A run fails if, on some turn, one
 worker's update comes between another's read and its write.
 """
-import os
 import random
-import subprocess
-import time
+
+from harness import run, write_logs
 
 RUNS, WORKERS, STEPS = 300, 8, 1875
 
@@ -30,15 +29,10 @@ def one_run(rng, fails):
 
 
 rng = random.Random(1)
-os.makedirs("runs")
-for number in range(RUNS):
-    with open(f"runs/{number}.log", "w") as log:
-        log.write(one_run(rng, fails=number % 3 == 0))
+write_logs(one_run(rng, fails=number % 3 == 0) for number in range(RUNS))
 
-start = time.monotonic()
-command = [os.environ["PROGRAM"], "--between", "runs"]
-report = subprocess.run(command, check=True, stdout=subprocess.PIPE, text=True).stdout
-print(f"{RUNS * WORKERS * STEPS * 2:,} events in {time.monotonic() - start:.1f} s")
+report, seconds, _ = run("--between", "runs")
+print(f"{RUNS * WORKERS * STEPS * 2:,} events in {seconds:.1f} s")
 
 assert """
 1. B between A and C: separation 100.0%

@@ -6,11 +6,10 @@ each of cfg and db that main read before it was written, so some runs fail in bo
 
 usage: two_failures.py [RUNS STEPS]
 """
-import os
 import random
-import subprocess
 import sys
-import time
+
+from harness import run, write_logs
 
 RUNS, STEPS = map(int, sys.argv[1:] or (300, 1000))
 WRITERS = {"cfg": 2, "db": 3}
@@ -33,27 +32,17 @@ def one_run(rng):
     return start + work + (failures or ["pass"])
 
 
-def report(*arguments):
-    command = [os.environ["PROGRAM"], *arguments]
-    return subprocess.run(command, check=True, stdout=subprocess.PIPE, text=True).stdout.splitlines()
-
-
 rng = random.Random(1)
-os.makedirs("runs")
-endings = {}
-for number in range(RUNS):
-    path, lines = f"runs/{number}.log", one_run(rng)
-    endings[path] = lines[-2:]
-    with open(path, "w") as log:
-        log.write("\n".join(lines) + "\n")
+logs = ["\n".join(one_run(rng)) + "\n" for _ in range(RUNS)]
+endings = {path: log.splitlines()[-2:] for path, log in zip(write_logs(logs), logs)}
 
 passing = [path for path, ending in endings.items() if "pass" in ending]
 for name in WRITERS:
     failing = [path for path, ending in endings.items() if f"fail no {name}" in ending]
     kept = failing + passing
-    start = time.monotonic()
-    counts, left_out, *rest = report("runs", "--failure", f"no {name}")
-    print(f"no {name}: {time.monotonic() - start:.1f} s")
+    report, seconds, _ = run("runs", "--failure", f"no {name}")
+    counts, left_out, *rest = report.splitlines()
+    print(f"no {name}: {seconds:.1f} s")
 
     assert counts == f"{len(kept):,} runs: {len(failing):,} failing, {len(passing):,} passing.", counts
     assert left_out == f"Left out {RUNS - len(kept):,} runs that failed in another way.", left_out
@@ -62,4 +51,4 @@ for name in WRITERS:
         f"   A: main reads {name} at {name}.c:9",
         f"   B: main/{name}_writer writes {name} at {name}.c:5",
     ], rest
-    assert [counts, *rest] == report(*kept, "--failure", f"no {name}")
+    assert [counts, *rest] == run(*kept, "--failure", f"no {name}").report.splitlines()
