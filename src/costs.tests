@@ -4,7 +4,7 @@ import random
 import tasks
 import ./helpers { Study }
 import ./report { Limits }
-import ./suspects { rank_interruptions }
+import ./interruption_ranking { rank_interruptions }
 
 const default_limits = Limits { findings: 5, counterexamples: 3 }
 

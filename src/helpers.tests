@@ -1,10 +1,10 @@
 // What the tests of several modules share: writing a log, rebuilding runs, and reporting on them.
 import ./catalog { Catalog }
-import ./ranking { rank }
+import ./ordering_ranking { rank_orderings }
 import ./rebuild { rebuild }
 import ./report { Limits, report }
 import ./runs { Run }
-import ./suspects { rank_interruptions }
+import ./interruption_ranking { rank_interruptions }
 
 // Writes a log from a short form, with ; between its lines. An event with no place gets the place
 // p.
@@ -40,7 +40,7 @@ const show_all = Limits { findings: 1000, counterexamples: 9 }
 
 pub fn Study.report(self, limits: Limits = show_all, between: Bool = false) -> Text {
   interruptions = if between { rank_interruptions(@catalog, @runs) } else { [] }
-  report(@catalog, @runs, rank(@catalog, @runs), limits, interruptions)
+  report(@catalog, @runs, rank_orderings(@catalog, @runs), limits, interruptions)
 }
 
 // The model's reports don't line up their columns.

@@ -1,14 +1,15 @@
-// What the runs say about one interruption. Only `weigh` can make the Evidence that a report shows.
+// What the runs say about one interruption. Only `weigh_interruption` can make the evidence that a
+// report shows.
 import ./accesses { Accesses, Ending, Interruption, Triple }
 import ./catalog { Catalog, Site }
-import ./evidence { forces_either_way }
+import ./orderings { forces_either_way }
 import ./runs { Run }
 
-pub table Row  | label: Str       | has_order: Bool {
-  b_between    | "A, B, then C"   | true
-  no_c         | "A, B, and no C" | true
-  none_between | "no B between"   | false
-  silent       | "no evidence"    | false
+pub table InterruptionRow | label: Str       | has_order: Bool {
+  b_between               | "A, B, then C"   | true
+  no_c                    | "A, B, and no C" | true
+  none_between            | "no B between"   | false
+  silent                  | "no evidence"    | false
 }
 
 // The accesses of all the runs.
@@ -41,9 +42,14 @@ pub fn Survey.usual_site_after(self, label: Str, site: Site) -> Site? {
 }
 
 // How many runs are in each row.
-pub data Tally { b_between: Size = 0, no_c: Size = 0, none_between: Size = 0, silent: Size = 0 }
+pub data InterruptionTally {
+  b_between: Size = 0,
+  no_c: Size = 0,
+  none_between: Size = 0,
+  silent: Size = 0,
+}
 
-pub fn Tally.of(self, row: Row) -> Size {
+pub fn InterruptionTally.of(self, row: InterruptionRow) -> Size {
   match row {
     :b_between => @b_between
     :no_c => @no_c
@@ -53,7 +59,7 @@ pub fn Tally.of(self, row: Row) -> Size {
 }
 
 // As for an ordering, this counts pairs of a failing and a passing run.
-fn separation_of(failing: Tally, passing: Tally) -> Int {
+fn separation_of(failing: InterruptionTally, passing: InterruptionTally) -> Int {
   (failing.b_between + failing.no_c) * passing.none_between
     - failing.none_between * (passing.b_between + passing.no_c)
 }
@@ -61,24 +67,24 @@ fn separation_of(failing: Tally, passing: Tally) -> Int {
 // A triple of the run at this position.
 pub data Example { run: Size, triple: Triple }
 
-pub type Evidence {
+pub type InterruptionEvidence {
   pub readonly interruption: Interruption,
-  pub readonly rows: List<Row>,  // one for each run
-  pub readonly failing: Tally,
-  pub readonly passing: Tally,
+  pub readonly rows: List<InterruptionRow>,  // one for each run
+  pub readonly failing: InterruptionTally,
+  pub readonly passing: InterruptionTally,
   pub readonly failing_example: Example,
   pub readonly passing_example: Example,
 }
 
-pub fn Evidence.separation(self) -> Int { separation_of(@failing, @passing) }
+pub fn InterruptionEvidence.separation(self) -> Int { separation_of(@failing, @passing) }
 
 // Returns none unless the interruption separates the runs, and some passing run with no B between
 // has an unforced triple.
-pub fn Survey.weigh(self, interruption: Interruption) -> Evidence? {
+pub fn Survey.weigh_interruption(self, interruption: Interruption) -> InterruptionEvidence? {
   claim if result is some(found) { found.is_true_of(@catalog, @logs) }
 
   expects_c = @usual_site_after(interruption.label, interruption.a) == interruption.c
-  rows = @logs.map(log => observe(@catalog, log, interruption, expects_c))
+  rows = @logs.map(log => interruption_row(@catalog, log, interruption, expects_c))
   (failing, passing) = (@tally(rows, true), @tally(rows, false))
   if separation_of(failing, passing) <= 0 { return none }
 
@@ -86,11 +92,11 @@ pub fn Survey.weigh(self, interruption: Interruption) -> Evidence? {
   failing_example = @clearest(interruption, rows, :b_between)
     else @clearest(interruption, rows, :no_c)
     else panic("some failing run has the order")
-  Evidence { interruption, rows, failing, passing, failing_example, passing_example }
+  InterruptionEvidence { interruption, rows, failing, passing, failing_example, passing_example }
 }
 
-// What `weigh` promises.
-pub spec fn Evidence.is_true_of(self, catalog: Catalog, logs: [Accesses]) -> Bool {
+// What `weigh_interruption` promises.
+pub spec fn InterruptionEvidence.is_true_of(self, catalog: Catalog, logs: [Accesses]) -> Bool {
   @rows.size == logs.size
     and is_true_count(@failing, logs, @rows, true)
     and is_true_count(@passing, logs, @rows, false)
@@ -101,8 +107,13 @@ pub spec fn Evidence.is_true_of(self, catalog: Catalog, logs: [Accesses]) -> Boo
     and is_example(@passing_example, catalog, logs, @rows, false)
 }
 
-spec fn is_true_count(counts: Tally, logs: [Accesses], rows: [Row], has_failed: Bool) -> Bool {
-  rows.size == logs.size and every row: Row {
+spec fn is_true_count(
+  counts: InterruptionTally,
+  logs: [Accesses],
+  rows: [InterruptionRow],
+  has_failed: Bool,
+) -> Bool {
+  rows.size == logs.size and every row: InterruptionRow {
     counts.of(row) == range_list(0, logs.size)
       .count(at => logs[at].run.has_failed() == has_failed and rows[at] == row)
   }
@@ -130,7 +141,12 @@ spec fn comes_between(triple: Triple) -> Bool {
 }
 
 // A run only counts in an interruption's favor through an unforced triple, or by passing with none.
-spec fn is_fair(row: Row, catalog: Catalog, log: Accesses, interruption: Interruption) -> Bool {
+spec fn is_fair(
+  row: InterruptionRow,
+  catalog: Catalog,
+  log: Accesses,
+  interruption: Interruption,
+) -> Bool {
   ending: Ending = if row is :no_c { :without_c } else { :with_c }
   match (log.run.has_failed(), row) {
     (true, :b_between | :no_c) => any triple: Triple {
@@ -150,7 +166,7 @@ spec fn is_example(
   example: Example,
   catalog: Catalog,
   logs: [Accesses],
-  rows: [Row],
+  rows: [InterruptionRow],
   has_failed: Bool,
 ) -> Bool {
   logs.get(example.run) is some(log)
@@ -161,11 +177,11 @@ spec fn is_example(
     and is_unforced(catalog, log.run, example.triple)
 }
 
-fn Survey.tally(self, rows: [Row], has_failed: Bool) -> Tally {
+fn Survey.tally(self, rows: [InterruptionRow], has_failed: Bool) -> InterruptionTally {
   require rows.size == @logs.size
   claim is_true_count(result, @logs, rows, has_failed)
 
-  var counts = Tally {}
+  var counts = InterruptionTally {}
   for at, log in @logs {
     if log.run.has_failed() != has_failed { continue }
     match rows[at] {
@@ -180,14 +196,19 @@ fn Survey.tally(self, rows: [Row], has_failed: Bool) -> Tally {
 }
 
 // A failing run can only be blamed for lacking C if the passing runs lead us to expect one.
-fn observe(catalog: Catalog, log: Accesses, interruption: Interruption, expects_c: Bool) -> Row {
+fn interruption_row(
+  catalog: Catalog,
+  log: Accesses,
+  interruption: Interruption,
+  expects_c: Bool,
+) -> InterruptionRow {
   claim is_fair(result, catalog, log, interruption)
 
   run = log.run
   is_interrupted = log.has_triple(interruption, :with_c, triple => triple.has_b_between())
   if not run.has_failed() {
     if is_interrupted { return :b_between }
-    if log.has_triple(interruption, :with_c, triple => not is_forced(catalog, run, triple)) {
+    if log.has_triple(interruption, :with_c, triple => not is_triple_forced(catalog, run, triple)) {
       return :none_between
     }
 
@@ -210,10 +231,10 @@ fn observe(catalog: Catalog, log: Accesses, interruption: Interruption, expects_
 }
 
 fn is_race(catalog: Catalog, run: Run, triple: Triple) -> Bool {
-  triple.has_b_between() and not is_forced(catalog, run, triple)
+  triple.has_b_between() and not is_triple_forced(catalog, run, triple)
 }
 
-fn is_forced(catalog: Catalog, run: Run, triple: Triple) -> Bool {
+fn is_triple_forced(catalog: Catalog, run: Run, triple: Triple) -> Bool {
   claim result == not is_unforced(catalog, run, triple)
 
   end = triple.c else run.last_of_thread(catalog, triple.a)
@@ -222,7 +243,12 @@ fn is_forced(catalog: Catalog, run: Run, triple: Triple) -> Bool {
 
 // Of the runs that are in this row and favor the interruption, returns the unforced triple that has
 // the least to distract from it.
-fn Survey.clearest(self, interruption: Interruption, rows: [Row], row: Row) -> Example? {
+fn Survey.clearest(
+  self,
+  interruption: Interruption,
+  rows: [InterruptionRow],
+  row: InterruptionRow,
+) -> Example? {
   require rows.size == @logs.size, row is not :silent
   claim if result is some(example) { is_example(example, @catalog, @logs, rows, row.has_order) }
 
@@ -234,7 +260,7 @@ fn Survey.clearest(self, interruption: Interruption, rows: [Row], row: Row) -> E
       example = Example { run: at, triple }
       if triple.has_b_between() == row.has_order
           and (best is not some(leader) or example.standing() < leader.standing())
-          and not is_forced(@catalog, log.run, triple) {
+          and not is_triple_forced(@catalog, log.run, triple) {
         best = example
       }
 

@@ -11,12 +11,12 @@ const good = "{a}; {c}; {b}; pass"
 const bad = "{a}; {b}; {c}; fail"
 
 // The examples' events are counted from 0, after the spawns.
-data Weighed { rows: List<Row>, separation: Int, failing: Text, passing: Text }
+data Weighed { rows: List<InterruptionRow>, separation: Int, failing: Text, passing: Text }
 
 fn weighed(shorts: List<Text>) -> Weighed? {
   study = study_of(shorts.map(short => "1 spawn 2; 1 spawn 3; {short}"))
   var known = copy study.catalog
-  found = try Survey(study.catalog, study.runs).weigh(Interruption {
+  found = try Survey(study.catalog, study.runs).weigh_interruption(Interruption {
     label: "an object",
     a: Site { action: :read, place: known.place_id("a") },
     b: Site { action: :write, place: known.place_id("b") },
@@ -38,7 +38,7 @@ fn brief(example: Example) -> Text {
 }
 
 // The row of the last run. The others keep the interruption ranked.
-fn row_of(short: Str, others: List<Text> = []) -> Row? {
+fn row_of(short: Str, others: List<Text> = []) -> InterruptionRow? {
   (try weighed(List.filled(3, good) + List.filled(3, bad) + others + ["{short}"])).rows.last()
 }
 

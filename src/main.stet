@@ -4,11 +4,11 @@ import io
 import system
 import ./catalog { Catalog }
 import ./failures { rebuild_if_kept }
-import ./ranking { rank }
+import ./ordering_ranking { rank_orderings }
 import ./rebuild { rebuild }
 import ./report { Count, Limits, report }
 import ./runs { Run }
-import ./suspects { rank_interruptions }
+import ./interruption_ranking { rank_interruptions }
 
 // Finds the pairs of events whose order best separates a test's failing runs from its passing ones.
 // Each LOG is the log of one run, or a folder of them, named *.log. A log has lines of the form
@@ -118,7 +118,7 @@ fn analyze(options: Options) -> Text {
   warn_of_gaps(runs)
   limits = Limits { findings: options.top, counterexamples: options.counterexamples }
   between = if options.between { rank_interruptions(known, runs) } else { [] }
-  report(known, runs, rank(known, runs), limits, between, left_out)
+  report(known, runs, rank_orderings(known, runs), limits, between, left_out)
 }
 
 fn main() -> u8 {

@@ -1,10 +1,10 @@
 // A slow model of the ranking, written from README.md. It tries every pair in every run, and
 // follows causes one at a time.
 import ./catalog { Catalog, Operation }
-import ./evidence { Ordering, observe }
+import ./orderings as evidence { Ordering, ordering_row }
 import ./helpers { Study, run_of }
 import ./programs { Act, Trace, is_declared, log_of, logs_of, traces_for }
-import ./ranking { rank }
+import ./ordering_ranking { rank_orderings }
 import ./runs { Run }
 
 pub data Kind { thread: Text, action: Text, place: Text, target: Text }
@@ -202,7 +202,7 @@ fn compare_with_model(seed: u64) -> Int {
     top = max(top, score(votes))
   }
 
-  findings = rank(known, rebuilt)
+  findings = rank_orderings(known, rebuilt)
   for found in findings {
     first = key_of(known, found.ordering.first)
     second = key_of(known, found.ordering.second)
@@ -254,7 +254,7 @@ test "a run that's counted as lacking an event really lacks it" (seed: u64) {
   for ordering in reversed_orderings(replays, rebuilt) {
     (first, second) = (key_of(known, ordering.first), key_of(known, ordering.second))
     for number, run in replays {
-      seen = observe(known, rebuilt[number], ordering)
+      seen = ordering_row(known, rebuilt[number], ordering)
       if seen is not :first_alone | :second_alone { continue }
       (present, absent) = if seen is :first_alone { (first, second) } else { (second, first) }
       object = run.object_of(present.kind)

@@ -3,17 +3,17 @@
 import printf
 import unicode
 import ./catalog { Catalog, Operation }
-import ./evidence { Evidence, observe }
-import ./interruptions { Row }
+import ./orderings as evidence { OrderingEvidence, ordering_row }
+import ./interruptions { InterruptionEvidence, InterruptionRow }
 import ./runs { Run }
-import ./suspects
-import ./timeline { timelines, triple_timeline }
+import ./interruption_ranking
+import ./timeline { ordering_timelines, triple_timeline }
 
 // How much to show. `counterexamples` is the most runs of each kind to name.
 pub data Limits { findings: Count, counterexamples: Count }
 pub type Count = Int where it >= 1
 
-type Finding = ordering(read Evidence) | interruption(read interruptions.Evidence)
+type Finding = ordering(read OrderingEvidence) | interruption(read InterruptionEvidence)
 
 fn Finding.separation(self) -> Int {
   match self {
@@ -26,9 +26,9 @@ fn Finding.separation(self) -> Int {
 pub fn report(
   catalog: Catalog,
   runs: [Run],
-  orderings: [Evidence],
+  orderings: [OrderingEvidence],
   limits: Limits,
-  between: [interruptions.Evidence] = [],
+  between: [InterruptionEvidence] = [],
   left_out: Int = 0,
 ) -> Text {
   // The sort is stable, so orderings come first in a tie.
@@ -53,7 +53,7 @@ pub fn report(
   text.add(if shown.size < findings.size { ", of which this shows {shown.size}.\n" } else { ".\n" })
   for index, finding in shown {
     (title, lines) = match finding {
-      :ordering(found) => ("A with no earlier B", details(catalog, runs, found, limits))
+      :ordering(found) => ("A with no earlier B", ordering_details(catalog, runs, found, limits))
       :interruption(found) =>
         ("B between A and C", interruption_details(catalog, runs, found, limits))
     }
@@ -67,34 +67,40 @@ pub fn report(
   text
 }
 
-fn details(catalog: Catalog, runs: [Run], found: Evidence, limits: Limits) -> List<Text> {
+fn ordering_details(
+  catalog: Catalog,
+  runs: [Run],
+  found: OrderingEvidence,
+  limits: Limits,
+) -> List<Text> {
   var lines: List<Text> = [
     "A: {describe(catalog, found.ordering.first)}",
     "B: {describe(catalog, found.ordering.second)}",
     "",
   ]
 
-  lines += counts(found)
+  lines += ordering_counts(found)
   lines.push("")
   if found.forced > 0 {
     lines.push("A and B are forced into order in {found.forced.with_noun("run")}.")
   }
 
-  have_order = runs.map(run => observe(catalog, run, found.ordering) is :in_order | :first_alone)
+  have_order =
+    runs.map(run => ordering_row(catalog, run, found.ordering) is :in_order | :first_alone)
   lines += counterexamples(runs, have_order, limits.counterexamples)
-  lines + timelines(catalog, runs, found.ordering)
+  lines + ordering_timelines(catalog, runs, found.ordering)
 }
 
 fn interruption_details(
   catalog: Catalog,
   runs: [Run],
-  found: interruptions.Evidence,
+  found: InterruptionEvidence,
   limits: Limits,
 ) -> List<Text> {
-  var lines = suspects.describe(catalog, found.interruption)
+  var lines = interruption_ranking.describe(catalog, found.interruption)
   lines.push("")
   lines += counts_table(
-    Row.all.map(row => (row.label, found.failing.of(row), found.passing.of(row)))
+    InterruptionRow.all.map(row => (row.label, found.failing.of(row), found.passing.of(row)))
   )
   lines.push("")
   lines += counterexamples(runs, found.rows.map(row => row.has_order), limits.counterexamples)
@@ -139,7 +145,7 @@ table ordinal_suffix(tens: Int, units: Int) -> Str {
   _ | _ => "th"
 }
 
-fn counts(found: Evidence) -> List<Text> {
+fn ordering_counts(found: OrderingEvidence) -> List<Text> {
   (failing, passing) = (found.failing, found.passing)
   counts_table([
     ("A, then B", failing.in_order, passing.in_order),

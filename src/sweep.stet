@@ -3,7 +3,7 @@
 // number, how many of them came first, says what a run thinks of them all. The score can only
 // change at those numbers, so nothing between them is visited.
 import ./catalog { Catalog, Operation, Series, SeriesId }
-import ./evidence { Ordering, is_blameless }
+import ./orderings { Ordering, is_blameless }
 import ./runs { Run, no_events }
 
 // A series' tracks in the runs that have it, in order. Each is read once for every rival series,
@@ -44,8 +44,8 @@ type Lane {
 // cost a visit to every short run.
 type Ended = Map<Size, (Int, Int)>
 
-// Counts of runs, in the same terms as a Tally, and of the passing ones that have the second and
-// then the first, unforced.
+// Counts of runs, in the same terms as an OrderingTally, and of the passing ones that have the
+// second and then the first, unforced.
 data Counts {
   failing_with: Int = 0,
   failing_opposite: Int = 0,

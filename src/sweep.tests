@@ -46,7 +46,7 @@ test "proposes just the changes of score that asking each run would find" (
       }
 
       var score: Int? = none
-      if evidence.weigh(study.catalog, study.runs, ordering) is some(found)
+      if orderings.weigh_ordering(study.catalog, study.runs, ordering) is some(found)
           and found.separation() > 0 {
         score = found.separation()
       }

@@ -2,25 +2,25 @@
 import unicode
 import ./accesses { Triple }
 import ./catalog { Catalog, SeriesId, ThreadId, intern }
-import ./evidence { Ordering, observe, orders_pair }
+import ./orderings { Ordering, ordering_row, orders_pair }
 import ./runs { Run }
 
 // Returns a timeline from a failing run that has the ordering, and one from a passing run that
 // reverses it. Every ranked ordering has both. Where those are forced, a run gives no evidence.
-pub fn timelines(catalog: Catalog, runs: [Run], ordering: Ordering) -> List<Text> {
+pub fn ordering_timelines(catalog: Catalog, runs: [Run], ordering: Ordering) -> List<Text> {
   var failing = List<Int>(), passing = List<Int>()
   for index, run in runs {
     invariant every at in failing { 0 <= at < runs.size and not orders_pair(runs[at], ordering) }
     invariant every at in passing { 0 <= at < runs.size and not orders_pair(runs[at], ordering) }
 
-    seen = observe(catalog, run, ordering)
+    seen = ordering_row(catalog, run, ordering)
     if run.has_failed() and seen is :in_order | :first_alone { failing.push(index) }
     if not run.has_failed() and seen is :reversed { passing.push(index) }
   }
 
   [failing, passing].flat_map(indexes => {
     clearest = indexes.min_by(index => distance(runs[index], ordering)) else panic("it was ranked")
-    timeline(catalog, runs[clearest], ordering)
+    pair_timeline(catalog, runs[clearest], ordering)
   })
 }
 
@@ -32,7 +32,7 @@ fn distance(run: Run, ordering: Ordering) -> Int {
   }
 }
 
-fn timeline(catalog: Catalog, run: Run, ordering: Ordering) -> List<Text> {
+fn pair_timeline(catalog: Catalog, run: Run, ordering: Ordering) -> List<Text> {
   proved require not orders_pair(run, ordering)
 
   first = run.event_of(ordering.first) else panic("the run was chosen for having it")

@@ -1,9 +1,13 @@
 import ./helpers { study_of }
-import ./ranking { rank }
+import ./ordering_ranking { rank_orderings }
 
 fn best_timelines(shorts: List<Text>) -> Text {
   study = study_of(shorts.map(short => "1 spawn 2 a; 1 spawn 3 b; {short}"))
-  timelines(study.catalog, study.runs, rank(study.catalog, study.runs)[0].ordering).join("\n")
+  ordering_timelines(
+    study.catalog,
+    study.runs,
+    rank_orderings(study.catalog, study.runs)[0].ordering,
+  ).join("\n")
 }
 
 test "a timeline has the two events, their neighbors and the locks that are held" {

@@ -5,7 +5,7 @@ import ./helpers { study_of }
 // place and the position of its two operations, and then its separation.
 fn findings(shorts: List<Text>) -> List<Text> {
   study = study_of(shorts.map(short => "1 spawn 2; 1 spawn 3; {short}"))
-  rank(study.catalog, study.runs).map(found => {
+  rank_orderings(study.catalog, study.runs).map(found => {
     first = brief(study.catalog, found.ordering.first)
     "{first} < {brief(study.catalog, found.ordering.second)}: {found.separation()}"
   })

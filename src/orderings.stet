@@ -1,18 +1,19 @@
-// What the runs say about one ordering. Only `weigh` can make the Evidence that a report shows.
+// What the runs say about one ordering. Only `weigh_ordering` can make the evidence that a report
+// shows.
 import ./catalog { Catalog, Operation }
 import ./runs { Run }
 
 // A run has this ordering if `first` happens in it with no earlier `second`.
 pub data Ordering { first: Operation, second: Operation }
 
-pub type Observation =
+pub type OrderingRow =
   | in_order      // first, and then second
   | first_alone   // first, and the run ended without second
   | reversed      // second, and then first
   | second_alone  // second, and the run ended without first
   | silent        // the run says nothing about their order
 
-pub data Tally {
+pub data OrderingTally {
   in_order: Size = 0,
   first_alone: Size = 0,
   reversed: Size = 0,
@@ -20,29 +21,29 @@ pub data Tally {
   silent: Size = 0,
 }
 
-pub fn Tally.with_ordering(self) -> Int { @in_order + @first_alone }
+pub fn OrderingTally.with_ordering(self) -> Int { @in_order + @first_alone }
 
-pub fn Tally.with_opposite(self) -> Int { @reversed + @second_alone }
+pub fn OrderingTally.with_opposite(self) -> Int { @reversed + @second_alone }
 
-pub fn Tally.total(self) -> Int { @with_ordering() + @with_opposite() + @silent }
+pub fn OrderingTally.total(self) -> Int { @with_ordering() + @with_opposite() + @silent }
 
-pub type Evidence {
+pub type OrderingEvidence {
   pub readonly ordering: Ordering,
-  pub readonly failing: Tally,
-  pub readonly passing: Tally,
+  pub readonly failing: OrderingTally,
+  pub readonly passing: OrderingTally,
   pub readonly forced: Size,  // the runs that have both events and force them, either way
 }
 
 // Of all the ways to pair a failing run with a passing one, this is how many the ordering tells
 // apart rightly, less how many it tells apart wrongly. A silent run is in neither, so an ordering
 // that few runs speak of can't score well.
-pub fn Evidence.separation(self) -> Int {
+pub fn OrderingEvidence.separation(self) -> Int {
   @failing.with_ordering() * @passing.with_opposite()
     - @failing.with_opposite() * @passing.with_ordering()
 }
 
 // Returns none unless some passing run shows that the two operations can race.
-pub fn weigh(catalog: Catalog, runs: [Run], ordering: Ordering) -> Evidence? {
+pub fn weigh_ordering(catalog: Catalog, runs: [Run], ordering: Ordering) -> OrderingEvidence? {
   claim (result is not none) == runs.any(run => shows_race(run, ordering))
   claim if result is some(evidence) {
     evidence.ordering == ordering and evidence.is_true_of(catalog, runs)
@@ -56,22 +57,22 @@ pub fn weigh(catalog: Catalog, runs: [Run], ordering: Ordering) -> Evidence? {
 
   passing = tally(catalog, runs, ordering, false)
   if passing.reversed == 0 { return none }
-  Evidence {
+  OrderingEvidence {
     ordering,
     failing: tally(catalog, runs, ordering, true),
     passing,
-    forced: runs.count(run => is_forced(run, ordering)),
+    forced: runs.count(run => is_pair_forced(run, ordering)),
   }
 }
 
-// What `weigh` promises, for its callers to pass on.
-pub spec fn Evidence.is_true_of(self, catalog: Catalog, runs: [Run]) -> Bool {
+// What `weigh_ordering` promises, for its callers to pass on.
+pub spec fn OrderingEvidence.is_true_of(self, catalog: Catalog, runs: [Run]) -> Bool {
   runs.any(run => shows_race(run, @ordering))
     and is_true_count(@failing, catalog, runs, @ordering, true)
     and is_true_count(@passing, catalog, runs, @ordering, false)
     and @forced == runs.count(run => orders_pair(run, @ordering))
     and every run in runs {
-      if observe(catalog, run, @ordering) returns seen { is_fair(seen, run, @ordering) }
+      if ordering_row(catalog, run, @ordering) returns seen { is_fair(seen, run, @ordering) }
     }
 }
 
@@ -81,7 +82,7 @@ spec fn shows_race(run: Run, ordering: Ordering) -> Bool {
 }
 
 // How the two events come in the log, if the run has both on one object.
-spec fn turns_of(run: Run, ordering: Ordering) -> Observation? {
+spec fn turns_of(run: Run, ordering: Ordering) -> OrderingRow? {
   if run.touch_different_objects(ordering.first.series, ordering.second.series) { return none }
   a = try run.event_of(ordering.first)
   b = try run.event_of(ordering.second)
@@ -89,7 +90,7 @@ spec fn turns_of(run: Run, ordering: Ordering) -> Observation? {
 }
 
 // Whether this raises the ordering's separation, coming from this run.
-spec fn is_in_favor(seen: Observation, run: Run) -> Bool {
+spec fn is_in_favor(seen: OrderingRow, run: Run) -> Bool {
   if run.has_failed() {
     seen is :in_order | :first_alone
   } else {
@@ -99,7 +100,7 @@ spec fn is_in_favor(seen: Observation, run: Run) -> Bool {
 
 // A forced order never counts in an ordering's favor. Otherwise a run with both events on one
 // object counts as its log has them, and no other run is said to have both.
-spec fn is_fair(seen: Observation, run: Run, ordering: Ordering) -> Bool {
+spec fn is_fair(seen: OrderingRow, run: Run, ordering: Ordering) -> Bool {
   is_forced = orders_pair(run, ordering)
   not (is_forced and is_in_favor(seen, run)) and match turns_of(run, ordering) {
     some(turns) => seen == if is_forced and is_in_favor(turns, run) { :silent } else { turns }
@@ -107,14 +108,14 @@ spec fn is_fair(seen: Observation, run: Run, ordering: Ordering) -> Bool {
   }
 }
 
-fn tally(catalog: Catalog, runs: [Run], ordering: Ordering, has_failed: Bool) -> Tally {
+fn tally(catalog: Catalog, runs: [Run], ordering: Ordering, has_failed: Bool) -> OrderingTally {
   claim result.total() == runs.count(run => run.has_failed() == has_failed)
   claim is_true_count(result, catalog, runs, ordering, has_failed)
 
-  var counts = Tally {}
+  var counts = OrderingTally {}
   for run in runs {
     if run.has_failed() != has_failed { continue }
-    match observe(catalog, run, ordering) {
+    match ordering_row(catalog, run, ordering) {
       :in_order => counts.in_order += 1
       :first_alone => counts.first_alone += 1
       :reversed => counts.reversed += 1
@@ -127,20 +128,20 @@ fn tally(catalog: Catalog, runs: [Run], ordering: Ordering, has_failed: Bool) ->
 }
 
 spec fn is_true_count(
-  counts: Tally,
+  counts: OrderingTally,
   catalog: Catalog,
   runs: [Run],
   ordering: Ordering,
   has_failed: Bool,
 ) -> Bool {
-  every seen: Observation {
+  every seen: OrderingRow {
     counts.of(seen) == runs.count(
-      run => run.has_failed() == has_failed and observe(catalog, run, ordering) == seen
+      run => run.has_failed() == has_failed and ordering_row(catalog, run, ordering) == seen
     )
   }
 }
 
-spec fn Tally.of(self, seen: Observation) -> Int {
+spec fn OrderingTally.of(self, seen: OrderingRow) -> Int {
   match seen {
     :in_order => @in_order
     :first_alone => @first_alone
@@ -159,7 +160,7 @@ pub spec fn orders_pair(run: Run, ordering: Ordering) -> Bool {
     and (order.forces(a, b) or order.forces(b, a))
 }
 
-fn is_forced(run: Run, ordering: Ordering) -> Bool {
+fn is_pair_forced(run: Run, ordering: Ordering) -> Bool {
   claim result == orders_pair(run, ordering)
 
   first = run.event_of(ordering.first) else return false
@@ -171,7 +172,7 @@ pub fn forces_either_way(run: Run, a: Size, b: Size) -> Bool {
   run.history.order.forces(a, b) or run.history.order.forces(b, a)
 }
 
-pub fn observe(catalog: Catalog, run: Run, ordering: Ordering) -> Observation {
+pub fn ordering_row(catalog: Catalog, run: Run, ordering: Ordering) -> OrderingRow {
   claim is_fair(result, run, ordering)
 
   if run.touch_different_objects(ordering.first.series, ordering.second.series) { return :silent }

@@ -1,12 +1,12 @@
 // Finds the interruptions that best separate the failing runs from the passing ones.
 import ./accesses { Access, Interruption, access_at }
 import ./catalog { Catalog, Site }
-import ./interruptions { Evidence, Survey }
-import ./ranking { conflicts }
+import ./interruptions { InterruptionEvidence, Survey }
+import ./ordering_ranking { conflicts }
 import ./runs { Run }
 
 // Returns every interruption that qualifies, best first.
-pub fn rank_interruptions(catalog: Catalog, runs: [Run]) -> List<Evidence> {
+pub fn rank_interruptions(catalog: Catalog, runs: [Run]) -> List<InterruptionEvidence> {
   claim every found in result { found.is_true_of(catalog, Survey(catalog, runs).logs) }
 
   survey = Survey(catalog, runs)
@@ -18,7 +18,7 @@ pub fn rank_interruptions(catalog: Catalog, runs: [Run]) -> List<Evidence> {
   }
 
   suspects
-    .filter_map(suspect => survey.weigh(suspect))
+    .filter_map(suspect => survey.weigh_interruption(suspect))
     .sorted_by(found => (-found.separation(), describe(catalog, found.interruption)))
 }
 

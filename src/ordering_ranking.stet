@@ -2,7 +2,7 @@
 import parallel
 import ./catalog { Catalog, SeriesId, Site }
 import ./entries { Action }
-import ./evidence { Evidence, Ordering, weigh }
+import ./orderings { OrderingEvidence, Ordering, weigh_ordering }
 import ./runs { Run }
 import ./screen { Grid, Layout, grid_of, may_reach }
 import ./sweep { Column, Score, columns_of, sweep }
@@ -31,14 +31,15 @@ type Users = Map<(Size, Action), List<SeriesId>>
 // Returns the best ordering for each object label and pair of sites, best first. One bug shows up
 // again in each turn of a loop, in each thread that runs the same code, and on each object of one
 // kind, so those make one finding.
-pub fn rank(catalog: Catalog, runs: [Run]) -> List<Evidence> {
+pub fn rank_orderings(catalog: Catalog, runs: [Run]) -> List<OrderingEvidence> {
   // Some passing run shows each finding's race, no forced order counts in its favor, and its counts
   // are of these very runs.
   claim every found in result { found.is_true_of(catalog, runs) }
 
   leaders = leaders_of(catalog, runs).sorted_by(candidate => candidate.standing(catalog))
   parallel.map(leaders, candidate => {
-    weigh(catalog, runs, candidate.ordering) else panic("the sweep only proposes pairs that race")
+    weigh_ordering(catalog, runs, candidate.ordering)
+      else panic("the sweep only proposes pairs that race")
   })
 }
 

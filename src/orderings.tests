@@ -12,14 +12,14 @@ fn read_before_write(study: Study) -> Ordering {
   }
 }
 
-fn observed(short: Str) -> Observation {
+fn observed(short: Str) -> OrderingRow {
   study = study_of([good, short])
-  observe(study.catalog, study.runs[1], read_before_write(study))
+  ordering_row(study.catalog, study.runs[1], read_before_write(study))
 }
 
-fn weighed(shorts: List<Text>) -> Evidence? {
+fn weighed(shorts: List<Text>) -> OrderingEvidence? {
   study = study_of(shorts)
-  weigh(study.catalog, study.runs, read_before_write(study))
+  weigh_ordering(study.catalog, study.runs, read_before_write(study))
 }
 
 test "what a run can say about an ordering" {
@@ -49,8 +49,8 @@ test "an event isn't missing if its thread counted the object as another nth" {
     second: Operation { series: events[4].series, index: 0 },
   }
 
-  expect observe(study.catalog, study.runs[1], ordering) == :silent
-  expect observe(study.catalog, study.runs[2], ordering) == :first_alone
+  expect ordering_row(study.catalog, study.runs[1], ordering) == :silent
+  expect ordering_row(study.catalog, study.runs[2], ordering) == :first_alone
 }
 
 test "an event isn't blamed for getting ahead of a thread that had to wait for it" {
@@ -64,8 +64,8 @@ test "runs are counted by their verdicts" {
   bad = "{start}; 2 read x; 3 write x"
   evidence = weighed([good, good, "{bad}; pass", "{bad}; fail", "{start}; 2 read x; fail", "fail"])
     else panic("the pair is free")
-  expect evidence.failing == Tally { in_order: 1, first_alone: 1, silent: 1 }
-  expect evidence.passing == Tally { in_order: 1, reversed: 2 }
+  expect evidence.failing == OrderingTally { in_order: 1, first_alone: 1, silent: 1 }
+  expect evidence.passing == OrderingTally { in_order: 1, reversed: 2 }
   expect evidence.separation() == 4
 }
 
