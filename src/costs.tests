@@ -3,8 +3,8 @@
 import random
 import tasks
 import ./helpers { Study }
-import ./report { Limits }
 import ./interruption_ranking { rank_interruptions }
+import ./report { Limits }
 
 const default_limits = Limits { findings: 5, counterexamples: 3 }
 

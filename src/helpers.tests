@@ -1,10 +1,10 @@
 // What the tests of several modules share: writing a log, rebuilding runs, and reporting on them.
 import ./catalog { Catalog }
+import ./interruption_ranking { rank_interruptions }
 import ./ordering_ranking { rank_orderings }
 import ./rebuild { rebuild }
 import ./report { Limits, report }
 import ./runs { Run }
-import ./interruption_ranking { rank_interruptions }
 
 // Writes a log from a short form, with ; between its lines. An event with no place gets the place
 // p.

@@ -4,11 +4,11 @@ import io
 import system
 import ./catalog { Catalog }
 import ./failures { rebuild_if_kept }
+import ./interruption_ranking { rank_interruptions }
 import ./ordering_ranking { rank_orderings }
 import ./rebuild { rebuild }
 import ./report { Count, Limits, report }
 import ./runs { Run }
-import ./interruption_ranking { rank_interruptions }
 
 // Finds the pairs of events whose order best separates a test's failing runs from its passing ones.
 // Each LOG is the log of one run, or a folder of them, named *.log. A log has lines of the form

@@ -1,10 +1,10 @@
 // A slow model of the ranking, written from README.md. It tries every pair in every run, and
 // follows causes one at a time.
 import ./catalog { Catalog, Operation }
-import ./orderings as evidence { Ordering, ordering_row }
 import ./helpers { Study, run_of }
-import ./programs { Act, Trace, is_declared, log_of, logs_of, traces_for }
 import ./ordering_ranking { rank_orderings }
+import ./orderings { Ordering, ordering_row }
+import ./programs { Act, Trace, is_declared, log_of, logs_of, traces_for }
 import ./runs { Run }
 
 pub data Kind { thread: Text, action: Text, place: Text, target: Text }

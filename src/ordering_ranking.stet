@@ -2,7 +2,7 @@
 import parallel
 import ./catalog { Catalog, SeriesId, Site }
 import ./entries { Action }
-import ./orderings { OrderingEvidence, Ordering, weigh_ordering }
+import ./orderings { Ordering, OrderingEvidence, weigh_ordering }
 import ./runs { Run }
 import ./screen { Grid, Layout, grid_of, may_reach }
 import ./sweep { Column, Score, columns_of, sweep }

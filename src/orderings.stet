@@ -6,19 +6,32 @@ import ./runs { Run }
 // A run has this ordering if `first` happens in it with no earlier `second`.
 pub data Ordering { first: Operation, second: Operation }
 
-pub type OrderingRow =
-  | in_order      // first, and then second
-  | first_alone   // first, and the run ended without second
-  | reversed      // second, and then first
-  | second_alone  // second, and the run ended without first
-  | silent        // the run says nothing about their order
+// What a run can say about an ordering. A report calls `first` A, and `second` B.
+pub table OrderingRow | label: Str    | has_order: Bool {
+  in_order            | "A, then B"   | true
+  first_alone         | "A, and no B" | true
+  reversed            | "B, then A"   | false
+  second_alone        | "B, and no A" | false
+  silent              | "no evidence" | false
+}
 
+// How many runs are in each row.
 pub data OrderingTally {
   in_order: Size = 0,
   first_alone: Size = 0,
   reversed: Size = 0,
   second_alone: Size = 0,
   silent: Size = 0,
+}
+
+pub fn OrderingTally.of(self, row: OrderingRow) -> Size {
+  match row {
+    :in_order => @in_order
+    :first_alone => @first_alone
+    :reversed => @reversed
+    :second_alone => @second_alone
+    :silent => @silent
+  }
 }
 
 pub fn OrderingTally.with_ordering(self) -> Int { @in_order + @first_alone }
@@ -138,16 +151,6 @@ spec fn is_true_count(
     counts.of(seen) == runs.count(
       run => run.has_failed() == has_failed and ordering_row(catalog, run, ordering) == seen
     )
-  }
-}
-
-spec fn OrderingTally.of(self, seen: OrderingRow) -> Int {
-  match seen {
-    :in_order => @in_order
-    :first_alone => @first_alone
-    :reversed => @reversed
-    :second_alone => @second_alone
-    :silent => @silent
   }
 }
 

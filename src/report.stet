@@ -3,10 +3,10 @@
 import printf
 import unicode
 import ./catalog { Catalog, Operation }
-import ./orderings as evidence { OrderingEvidence, ordering_row }
-import ./interruptions { InterruptionEvidence, InterruptionRow }
-import ./runs { Run }
 import ./interruption_ranking
+import ./interruptions { InterruptionEvidence, InterruptionRow }
+import ./orderings { OrderingEvidence, OrderingRow, ordering_row }
+import ./runs { Run }
 import ./timeline { ordering_timelines, triple_timeline }
 
 // How much to show. `counterexamples` is the most runs of each kind to name.
@@ -79,14 +79,15 @@ fn ordering_details(
     "",
   ]
 
-  lines += ordering_counts(found)
+  lines += counts_table(
+    OrderingRow.all.map(row => (row.label, found.failing.of(row), found.passing.of(row)))
+  )
   lines.push("")
   if found.forced > 0 {
     lines.push("A and B are forced into order in {found.forced.with_noun("run")}.")
   }
 
-  have_order =
-    runs.map(run => ordering_row(catalog, run, found.ordering) is :in_order | :first_alone)
+  have_order = runs.map(run => ordering_row(catalog, run, found.ordering).has_order)
   lines += counterexamples(runs, have_order, limits.counterexamples)
   lines + ordering_timelines(catalog, runs, found.ordering)
 }
@@ -143,17 +144,6 @@ table ordinal_suffix(tens: Int, units: Int) -> Str {
   _ | 2 => "nd"
   _ | 3 => "rd"
   _ | _ => "th"
-}
-
-fn ordering_counts(found: OrderingEvidence) -> List<Text> {
-  (failing, passing) = (found.failing, found.passing)
-  counts_table([
-    ("A, then B", failing.in_order, passing.in_order),
-    ("A, and no B", failing.first_alone, passing.first_alone),
-    ("B, then A", failing.reversed, passing.reversed),
-    ("B, and no A", failing.second_alone, passing.second_alone),
-    ("no evidence", failing.silent, passing.silent),
-  ])
 }
 
 // Each row has its label, and its numbers of failing and passing runs.

@@ -13,9 +13,9 @@ pub fn ordering_timelines(catalog: Catalog, runs: [Run], ordering: Ordering) -> 
     invariant every at in failing { 0 <= at < runs.size and not orders_pair(runs[at], ordering) }
     invariant every at in passing { 0 <= at < runs.size and not orders_pair(runs[at], ordering) }
 
-    seen = ordering_row(catalog, run, ordering)
-    if run.has_failed() and seen is :in_order | :first_alone { failing.push(index) }
-    if not run.has_failed() and seen is :reversed { passing.push(index) }
+    row = ordering_row(catalog, run, ordering)
+    if run.has_failed() and row.has_order { failing.push(index) }
+    if not run.has_failed() and row is :reversed { passing.push(index) }
   }
 
   [failing, passing].flat_map(indexes => {
