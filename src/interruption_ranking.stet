@@ -2,7 +2,7 @@
 import ./accesses { Access, Interruption, access_at }
 import ./catalog { Catalog, Site }
 import ./interruptions { InterruptionEvidence, Survey }
-import ./ordering_ranking { conflicts }
+import ./races { conflicts }
 import ./runs { Run }
 
 // Returns every interruption that qualifies, best first.

@@ -2,7 +2,7 @@
 // report shows.
 import ./accesses { Accesses, Ending, Interruption, Triple }
 import ./catalog { Catalog, Site }
-import ./orderings { forces_either_way }
+import ./races { forces_either_way }
 import ./runs { Run }
 
 pub table InterruptionRow | label: Str       | has_order: Bool {

@@ -3,27 +3,10 @@ import parallel
 import ./catalog { Catalog, SeriesId, Site }
 import ./entries { Action }
 import ./orderings { Ordering, OrderingEvidence, weigh_ordering }
+import ./races { conflicts }
 import ./runs { Run }
 import ./screen { Grid, Layout, grid_of, may_reach }
 import ./sweep { Column, Score, columns_of, sweep }
-
-// Whether it can matter which of two actions on one object comes first.
-pub table conflicts(a: Action, b: Action) -> Bool {
-  :spawn or :join or :new | _                       => false
-  _                       | :spawn or :join or :new => false
-  :free                   | _                       => true
-  _                       | :free                   => true
-  :write                  | :read or :write         => true
-  :read                   | :write                  => true
-  :lock                   | :lock                   => true
-  :send                   | :send                   => true
-  :recv                   | :recv                   => true
-  _                       | _                       => false
-}
-
-claim every a: Action {
-  every b: Action { conflicts(a, b) == conflicts(b, a) }
-}
 
 // The series that do each action to each object of one run.
 type Users = Map<(Size, Action), List<SeriesId>>

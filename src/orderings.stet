@@ -1,6 +1,7 @@
 // What the runs say about one ordering. Only `weigh_ordering` can make the evidence that a report
 // shows.
 import ./catalog { Catalog, Operation }
+import ./races { forces_either_way }
 import ./runs { Run }
 
 // A run has this ordering if `first` happens in it with no earlier `second`.
@@ -169,10 +170,6 @@ fn is_pair_forced(run: Run, ordering: Ordering) -> Bool {
   first = run.event_of(ordering.first) else return false
   second = run.event_of(ordering.second) else return false
   forces_either_way(run, first, second)
-}
-
-pub fn forces_either_way(run: Run, a: Size, b: Size) -> Bool {
-  run.history.order.forces(a, b) or run.history.order.forces(b, a)
 }
 
 pub fn ordering_row(catalog: Catalog, run: Run, ordering: Ordering) -> OrderingRow {
