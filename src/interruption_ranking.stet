@@ -1,6 +1,7 @@
 // Finds the interruptions that best separate the failing runs from the passing ones.
 import ./accesses { Access, Interruption, access_at }
 import ./catalog { Catalog, Site }
+import ./descriptions { describe_interruption }
 import ./interruptions { InterruptionEvidence, Survey }
 import ./races { conflicts }
 import ./runs { Run }
@@ -19,17 +20,7 @@ pub fn rank_interruptions(catalog: Catalog, runs: [Run]) -> List<InterruptionEvi
 
   suspects
     .filter_map(suspect => survey.weigh_interruption(suspect))
-    .sorted_by(found => (-found.separation(), describe(catalog, found.interruption)))
-}
-
-// Returns the report's lines on A, B and C, which also settle a tie.
-pub fn describe(catalog: Catalog, interruption: Interruption) -> List<Text> {
-  Interruption { label, a, b, c } = interruption
-  [
-    "A: a thread {a.action.verb} {label} at {catalog.place(a.place)}",
-    "B: another thread {b.action.verb} it at {catalog.place(b.place)}",
-    "C: A's thread {c.action.verb} it at {catalog.place(c.place)}",
-  ]
+    .sorted_by(found => (-found.separation(), describe_interruption(catalog, found.interruption)))
 }
 
 // The latest accesses to one object: of all, at each site, and by each thread.

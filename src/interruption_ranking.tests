@@ -72,7 +72,7 @@ data Summary { lines: List<Text>, rows: List<Text>, separation: Int, examples: L
 fn summaries(logs: [Text]) -> List<Summary> {
   study = Study(logs)
   rank_interruptions(study.catalog, study.runs).map(found => Summary {
-    lines: describe(study.catalog, found.interruption),
+    lines: describe_interruption(study.catalog, found.interruption),
     rows: found.rows.map(row => copy row.label),
     separation: found.separation(),
     examples: [found.failing_example, found.passing_example].map(example => {

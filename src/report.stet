@@ -2,8 +2,8 @@
 // is the same however the logs number them.
 import printf
 import unicode
-import ./catalog { Catalog, Operation }
-import ./interruption_ranking
+import ./catalog { Catalog }
+import ./descriptions { describe_interruption, describe_ordering }
 import ./interruptions { InterruptionEvidence, InterruptionRow }
 import ./orderings { OrderingEvidence, OrderingRow, ordering_row }
 import ./runs { Run }
@@ -73,12 +73,8 @@ fn ordering_details(
   found: OrderingEvidence,
   limits: Limits,
 ) -> List<Text> {
-  var lines: List<Text> = [
-    "A: {describe(catalog, found.ordering.first)}",
-    "B: {describe(catalog, found.ordering.second)}",
-    "",
-  ]
-
+  var lines = describe_ordering(catalog, found.ordering)
+  lines.push("")
   lines += counts_table(
     OrderingRow.all.map(row => (row.label, found.failing.of(row), found.passing.of(row)))
   )
@@ -98,7 +94,7 @@ fn interruption_details(
   found: InterruptionEvidence,
   limits: Limits,
 ) -> List<Text> {
-  var lines = interruption_ranking.describe(catalog, found.interruption)
+  var lines = describe_interruption(catalog, found.interruption)
   lines.push("")
   lines += counts_table(
     InterruptionRow.all.map(row => (row.label, found.failing.of(row), found.passing.of(row)))
@@ -116,34 +112,6 @@ fn interruption_details(
 fn percentage(separation: Int, pairs: Int) -> Text {
   tenths = separation * 1000 / pairs
   if tenths == 0 { "under 0.1%" } else { "{tenths / 10}.{tenths % 10}%" }
-}
-
-fn describe(catalog: Catalog, operation: Operation) -> Text {
-  series = catalog.series(operation.series)
-  target: Text = match series.target {
-    :thread(id) => catalog.thread_name(id)
-    :created(id) => catalog.object_name(id)
-    :undeclared(1) => "an object"
-    :undeclared(nth) => "its {ordinal(nth)} object"
-  }
-
-  repeat: Text = if operation.index == 0 {
-    ""
-  } else {
-    ", for the {ordinal(operation.index + 1)} time"
-  }
-
-  "{catalog.thread_name(series.thread)} {series.action.verb} {target} at {catalog.place(series.place)}{repeat}"
-}
-
-fn ordinal(n: Int) -> Text { "{n}{ordinal_suffix(n / 10 % 10, n % 10)}" }
-
-table ordinal_suffix(tens: Int, units: Int) -> Str {
-  1 | _ => "th"
-  _ | 1 => "st"
-  _ | 2 => "nd"
-  _ | 3 => "rd"
-  _ | _ => "th"
 }
 
 // Each row has its label, and its numbers of failing and passing runs.

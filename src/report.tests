@@ -79,7 +79,6 @@ test "a repeated operation says which time it is" {
   start = "2 write y @ set; 2 write x @ set"
   expect report_on(["{start}; {good}; pass", "{start}; {bad}; fail"])
     .contains("B: main/a writes its 2nd object at set, for the 2nd time\n")
-  expect [1, 3, 4, 11, 12, 21, 113].map(ordinal).join(" ") == "1st 3rd 4th 11th 12th 21st 113th"
 }
 
 test "a log can't send control codes to the terminal" {
