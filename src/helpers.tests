@@ -1,7 +1,6 @@
 // What the tests of several modules share: writing a log, rebuilding runs, and reporting on them.
 import ./catalog { Catalog }
-import ./interruption_ranking { rank_interruptions }
-import ./ordering_ranking { rank_orderings }
+import ./findings { rank_findings }
 import ./rebuild { rebuild }
 import ./report { Limits, report }
 import ./runs { Run }
@@ -39,8 +38,7 @@ pub fn run_of(bytes: [u8]) -> Run {
 const show_all = Limits { findings: 1000, counterexamples: 9 }
 
 pub fn Study.report(self, limits: Limits = show_all, between: Bool = false) -> Text {
-  interruptions = if between { rank_interruptions(@catalog, @runs) } else { [] }
-  report(@catalog, @runs, rank_orderings(@catalog, @runs), limits, interruptions)
+  report(@catalog, @runs, 0, rank_findings(@catalog, @runs, between), limits)
 }
 
 // The model's reports don't line up their columns.

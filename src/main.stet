@@ -4,8 +4,7 @@ import io
 import system
 import ./catalog { Catalog }
 import ./failures { rebuild_if_kept }
-import ./interruption_ranking { rank_interruptions }
-import ./ordering_ranking { rank_orderings }
+import ./findings { rank_findings }
 import ./rebuild { rebuild }
 import ./report { Count, Limits, report }
 import ./runs { Run }
@@ -117,8 +116,7 @@ fn analyze(options: Options) -> Text {
 
   warn_of_gaps(runs)
   limits = Limits { findings: options.top, counterexamples: options.counterexamples }
-  between = if options.between { rank_interruptions(known, runs) } else { [] }
-  report(known, runs, rank_orderings(known, runs), limits, between, left_out)
+  report(known, runs, left_out, rank_findings(known, runs, options.between), limits)
 }
 
 fn main() -> u8 {

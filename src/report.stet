@@ -4,6 +4,7 @@ import printf
 import unicode
 import ./catalog { Catalog }
 import ./descriptions { describe_interruption, describe_ordering }
+import ./findings { Finding }
 import ./interruptions { InterruptionEvidence, InterruptionRow }
 import ./orderings { OrderingEvidence, OrderingRow, ordering_row }
 import ./runs { Run }
@@ -13,30 +14,14 @@ import ./timeline { ordering_timelines, triple_timeline }
 pub data Limits { findings: Count, counterexamples: Count }
 pub type Count = Int where it >= 1
 
-type Finding = ordering(read OrderingEvidence) | interruption(read InterruptionEvidence)
-
-fn Finding.separation(self) -> Int {
-  match self {
-    :ordering(found) => found.separation()
-    :interruption(found) => found.separation()
-  }
-}
-
-// Each kind of finding is given best first.
+// `left_out` is the number of runs that --failure kept out of `runs`. The findings are best first.
 pub fn report(
   catalog: Catalog,
   runs: [Run],
-  orderings: [OrderingEvidence],
+  left_out: Int,
+  findings: [Finding],
   limits: Limits,
-  between: [InterruptionEvidence] = [],
-  left_out: Int = 0,
 ) -> Text {
-  // The sort is stable, so orderings come first in a tie.
-  var findings = List<Finding>()
-  for found in orderings { findings.push(:ordering(found)) }
-  for found in between { findings.push(:interruption(found)) }
-  findings.sort_by(finding => -finding.separation())
-
   failing = runs.count(run => run.has_failed())
   var text = "{runs.size.with_noun("run")}: {failing.with_commas()} failing, {(runs.size - failing).with_commas()} passing.\n"
   if left_out > 0 {

@@ -54,7 +54,7 @@ test "it says so when nothing separates the runs" {
 test "the runs that are left out are counted, even with no findings" {
   study = study_of(["pass", "fail"])
   limits = Limits { findings: 1, counterexamples: 1 }
-  expect report(study.catalog, study.runs, [], limits, left_out: 1200) == """
+  expect report(study.catalog, study.runs, left_out: 1200, findings: [], limits: limits) == """
     2 runs: 1 failing, 1 passing.
     Left out 1,200 runs that failed in another way.
     No order of two racing events goes with the failures.
