@@ -62,6 +62,7 @@ pub spec fn spells(line: [u8], step: Step) -> Bool {
 pub fn parse(line: [u8]) -> Entry {
   claim (succeeds and result is :passed) == says_pass(line)
   claim (succeeds and result is :failed(_)) == says_fail(line)
+  claim if succeeds and result is :failed(message) { failure_message(line) == message }
   claim (fails or result is :step(_)) == must_be_event(line)
   claim if succeeds and result is :step(step) { spells(line, step) }
 

@@ -1,16 +1,15 @@
 // Picks out the runs that failed in one way, for --failure.
 import ./catalog { Catalog }
 import ./entries { failure_message, reads_as_event, says_fail, says_pass, split_step }
-import ./rebuild { BadLog, Impossible, byte_order_mark, lines_of, rebuild }
-import ./runs { Failure, Run }
+import ./rebuild { BadLog, Impossible, byte_order_mark, is_failure_at, lines_of, rebuild }
+import ./runs { Failure, LaterMatch, Run }
 
 spec fn says_fail_with(line: [u8], text: Str) -> Bool {
   line.size <= 1 << 48 and failure_message(line) is some(message) and message.contains(text)
 }
 
 // Rebuilds a run that passed, or that has a failure whose message contains `text`, and returns none
-// for any other. The first such failure is its verdict, but its events still end at the first of
-// all.
+// for any other. Its verdict is still its first failure, whichever one matches.
 pub fn rebuild_if_kept(edit catalog: Catalog, name: Str, log: [u8], text: Str) -> Run? {
   spec all_lines = lines_of(log)
   spec first_failure = all_lines.find_where(line => says_fail(line))
@@ -32,27 +31,27 @@ pub fn rebuild_if_kept(edit catalog: Catalog, name: Str, log: [u8], text: Str) -
       and (kept.has_failed() or any line in all_lines { says_pass(line) })
   }
 
-  // A failing run's verdict is its first match.
-  claim if succeeds and result is some(kept) and kept.verdict is :failed(said) {
-    first_match is some(at)
-      and kept.verdict_line == at + 1
-      and failure_message(all_lines[at]) == said
-      and said.contains(text)
+  // A failing run's verdict is its first failure, and it has a later match exactly when that isn't
+  // the first to match.
+  claim if succeeds and result is some(kept) and kept.verdict is :failed(first) {
+    is_failure_at(first, all_lines, first_failure)
   }
 
-  // It names its first failure too, exactly when that isn't its verdict.
   claim if succeeds and result is some(kept) {
-    match kept.earlier_failure {
-      some(earlier) => first_failure != first_match
-        and first_failure == earlier.line - 1
-        and failure_message(all_lines[earlier.line - 1]) == earlier.message
-      none => first_failure == first_match
-    }
+    (kept.later_match is none) == (first_match == first_failure)
   }
 
-  // Its events and their order are what they'd be without --failure.
+  // So either that or the verdict is the first match.
+  claim if succeeds and result is some(kept) and kept.verdict is :failed(first) {
+    spec picked = kept.later_match?.failure else first
+    is_failure_at(picked, all_lines, first_match) and picked.message.contains(text)
+  }
+
+  // Its verdict, its events and their order are what they'd be without --failure.
   claim if succeeds and result is some(kept) {
-    last rebuild(_, name, log) returned plain and identical(kept.history, plain.history)
+    last rebuild(_, name, log) returned plain
+      and kept.verdict == plain.verdict
+      and identical(kept.history, plain.history)
   }
 
   // Whichever failure matches, the run has no event from after its first.
@@ -77,19 +76,14 @@ pub fn rebuild_if_kept(edit catalog: Catalog, name: Str, log: [u8], text: Str) -
     fail BadLog { line: at + 1, message: Impossible.called_fail.message }
   }
 
-  first = run.verdict_line - 1
-  first_message = failure_message(lines[first]) else panic("the run has failed")
-  earlier_failure: Failure? = if first < chosen {
-    Failure { line: first + 1, message: first_message }
-  } else {
-    none
-  }
+  first = run.verdict.line() - 1
+  if first == chosen { return run }
 
   message = failure_message(lines[chosen]) else panic("only a failure matches")
   has_gap =
     lines[first..chosen].any(line => { failure_message(line) is none and reads_as_event(line) })
 
-  Run { ..run, verdict: :failed(message), verdict_line: chosen + 1, earlier_failure, has_gap }
+  Run { ..run, later_match: LaterMatch { failure: Failure { line: chosen + 1, message }, has_gap } }
 }
 
 fn is_match(line: [u8], text: Str) -> Bool {

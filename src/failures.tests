@@ -7,7 +7,9 @@ fn outcome_of(bytes: [u8], text: Str) -> Text {
   }
 
   run = kept else return "left out"
-  if run.verdict is :failed(message) { "{run.verdict_line}: {message}" } else { "passed" }
+  :failed(first) = run.verdict else return "passed"
+  picked = run.later_match?.failure else first
+  "{picked.line}: {picked.message}"
 }
 
 fn outcome(short: Str, text: Str) -> Text { outcome_of(log(short), text) }
@@ -25,7 +27,7 @@ test "only a failure's message is searched" {
   expect outcome("# fail db; 1 read db; pass", "db") == "passed"
 }
 
-test "the first matching line is the verdict, wherever it is" {
+test "the first matching line is picked, wherever it is" {
   expect outcome("pass; fail a; nonsense; fail b 1; pass; fail b 2", "b") == "4: b 1"
   expect outcome(each("pass; fail a", "fail a; pass"), "b") == "left out"
 }
@@ -39,7 +41,9 @@ test "odd bytes don't hide a match" {
 test "a run's events end at its first failure, even if a later one matches" {
   var known = Catalog()
   kept = rebuild_if_kept(edit known, "a", log("1 read x; fail a; 1 write x; fail b"), "b")
-  expect kept is some(run) and run.verdict_line == 4 and run.history.events.size == 1
+  expect kept is some(run) and run.verdict.line() == 2 and run.history.events.size == 1
+  expect kept?.later_match
+    == LaterMatch { failure: Failure { line: 4, message: "b" }, has_gap: true }
   expect known.series_ids().size == 1
 }
 

@@ -96,7 +96,7 @@ fn read_runs(edit known: Catalog, files: [LogFile], failure: FailureText?) -> Se
 
 // Without this, a report would seem to cover all that led up to the failure that it names.
 fn warn_of_gaps(runs: [Run]) {
-  count = runs.count(run => run.has_gap)
+  count = runs.count(run => run.later_match is some(later) and later.has_gap)
   if count == 0 { return }
   warning = "in {count.with_noun("run")}, the events between the first failure and the matching one count as not having happened"
   Log.line("breaks-it: {system.unquoted_line(warning)}")

@@ -1,8 +1,8 @@
 // Rebuilds a run from its log. The log's own numbers for threads and objects go no further.
 import ./catalog { Catalog, ObjectId, Origin, PlaceId, Series, Target, ThreadId }
 import ./causes { Causes, is_order_of }
-import ./entries { Action, Step, must_be_event, says_fail, says_pass, spells }
-import ./runs { Event, History, Run, Track, Verdict }
+import ./entries { Action, Step, failure_message, must_be_event, says_fail, says_pass, spells }
+import ./runs { Event, Failure, History, Run, Track, Verdict }
 
 pub data BadLog { line: Int?, message: Text }
 
@@ -21,7 +21,6 @@ type Object { created_as: ObjectId?, holds: List<ThreadId> = [], is_freed: Bool 
 
 type Rebuilder {
   verdict: Verdict? = none,
-  verdict_line: Int = 0,
   history: History = History {},
   causes: Causes = Causes(),
   threads: List<ThreadId> = [],  // in the order that they start
@@ -52,6 +51,14 @@ spec fn is_transcript(events: [Event], steps: [Step], lines: [[u8]]) -> Bool {
     }
 }
 
+// The failure has the number and the message of the line at this position.
+pub spec fn is_failure_at(failure: Failure, lines: [[u8]], at: Int?) -> Bool {
+  at == failure.line - 1
+    and lines.get(failure.line - 1) is some(line)
+    and line.size <= 1 << 48
+    and failure_message(line) == failure.message
+}
+
 pub fn rebuild(edit catalog: Catalog, name: Str, log: [u8]) -> Run {
   spec lines = lines_of(log)
 
@@ -67,20 +74,22 @@ pub fn rebuild(edit catalog: Catalog, name: Str, log: [u8]) -> Run {
   // Every event up to the failure or the end is read, and is forced to follow just its causes.
   claim if succeeds {
     spec history = result.history
-    spec end = if result.has_failed() { result.verdict_line } else { lines.size }
+    spec end = if result.has_failed() { result.verdict.line() } else { lines.size }
     is_transcript(history.events, history.steps, lines[..end])
       and is_order_of(history.order, history.steps)
   }
 
   // A failing run ends at its first failure. No event comes after that, and no complaint.
-  claim if succeeds and result.has_failed() {
-    lines.find_where(line => says_fail(line)) == result.verdict_line - 1
-      and every event in result.history.events { event.line < result.verdict_line }
+  claim if succeeds and result.verdict is :failed(first) {
+    is_failure_at(first, lines, lines.find_where(line => says_fail(line)))
+      and every event in result.history.events { event.line < first.line }
   }
 
+  claim if succeeds { result.later_match is none }
+
   // The whole run, and all that the catalog learns, can be worked out from the lines up to there.
-  claim if succeeds and result.has_failed() {
-    reading_of(old catalog, lines[..result.verdict_line]) is some(reading)
+  claim if succeeds and result.verdict is :failed(first) {
+    reading_of(old catalog, lines[..first.line]) is some(reading)
       and identical(catalog, reading.catalog)
       and identical(result, reading.rebuilder.into_run(name, result.verdict))
       and reading.rebuilder.verdict == result.verdict
@@ -94,17 +103,18 @@ pub fn rebuild(edit catalog: Catalog, name: Str, log: [u8]) -> Run {
   for line in (log.strip_prefix(byte_order_mark) else log).split('\n') {
     invariant 0 <= line_number <= lines.size and _rest.remaining() == lines[line_number..]
     invariant rebuilder.has_failed() == any at in 0..line_number { says_fail(lines[at]) }
-    invariant if rebuilder.verdict is some(:passed) {
+    invariant if rebuilder.verdict is some(:passed(_)) {
       any at in 0..line_number { says_pass(lines[at]) }
     }
 
     invariant every event in rebuilder.history.events { event.line <= line_number }
-    invariant if rebuilder.has_failed() {
-      lines.find_where(each => says_fail(each)) == rebuilder.verdict_line - 1
-        and every event in rebuilder.history.events { event.line < rebuilder.verdict_line }
+    invariant if rebuilder.verdict is some(:failed(first)) {
+      is_failure_at(first, lines, lines.find_where(each => says_fail(each)))
+        and every event in rebuilder.history.events { event.line < first.line }
     }
 
-    spec done = lines[..if rebuilder.has_failed() { rebuilder.verdict_line } else { line_number }]
+    spec done =
+      lines[..if rebuilder.verdict is some(:failed(first)) { first.line } else { line_number }]
 
     invariant is_transcript(rebuilder.history.events, rebuilder.causes.steps, done)
     invariant reading_of(old catalog, done) is some(reading)
@@ -131,7 +141,7 @@ pub fn rebuild(edit catalog: Catalog, name: Str, log: [u8]) -> Run {
   }
 
   // A last line that has no end may be all that's left of an event.
-  if rebuilder.verdict_line == line_number and rebuilder.could_begin_event(verdict) {
+  if verdict.line() == line_number and rebuilder.could_begin_event(verdict) {
     fail BadLog { line: line_number, message: Impossible.unclear_verdict.message }
   }
 
@@ -141,15 +151,15 @@ pub fn rebuild(edit catalog: Catalog, name: Str, log: [u8]) -> Run {
 fn Rebuilder.into_run(take self, name: Str, verdict: Verdict) -> Run {
   steps = @causes.steps
   history = History { ..take @history, steps, order: (take @causes).into_order() }
-  Run { name, verdict, verdict_line: @verdict_line, history }
+  Run { name, verdict, history, later_match: none }
 }
 
 fn Rebuilder.has_failed(self) -> Bool { @verdict is some(:failed(_)) }
 
 fn Rebuilder.could_begin_event(self, verdict: Verdict) -> Bool {
   match verdict {
-    :passed => @causes.has_thread_starting("pass")
-    :failed(message) => message.is_empty() and @causes.has_thread_starting("fail")
+    :passed(_) => @causes.has_thread_starting("pass")
+    :failed(failure) => failure.message.is_empty() and @causes.has_thread_starting("fail")
   }
 }
 
@@ -163,7 +173,7 @@ fn Rebuilder.read_line(edit self, edit catalog: Catalog, line_number: Int, line:
     @has_failed() == ((old self).has_failed() or says_fail(line))
   }
 
-  claim if @verdict is some(:passed) { old @verdict is some(:passed) or says_pass(line) }
+  claim if @verdict is some(:passed(_)) { old @verdict is some(:passed(_)) or says_pass(line) }
 
   if @has_failed() { return }
   match entries.parse(line) {
@@ -171,11 +181,11 @@ fn Rebuilder.read_line(edit self, edit catalog: Catalog, line_number: Int, line:
     :comment => if @is_event(line) {
       @add_event(edit catalog, line_number, entries.parse_step(line))
     }
-    :passed => (@verdict, @verdict_line) = (:passed, line_number)
+    :passed => @verdict = :passed(line_number)
     :failed(message) => {
       // No spawn gives the first thread's number away.
       if @threads.is_empty() and entries.reads_as_event(line) { fail Impossible.unclear_fail }
-      (@verdict, @verdict_line) = (:failed(message), line_number)
+      @verdict = :failed(Failure { line: line_number, message })
     }
     :step(step) => @add_event(edit catalog, line_number, step)
   }

@@ -68,7 +68,8 @@ test "a spawn and a join force order" {
 
 test "a run ends at its first failure, even after a pass" {
   run = rebuilt("1 read x; pass; fail first; 1 write x; nonsense; fail second; pass")
-  expect run.verdict == :failed("first") and run.verdict_line == 3 and run.history.events.size == 1
+  expect run.verdict == :failed(Failure { line: 3, message: "first" })
+    and run.history.events.size == 1
 }
 
 test "a byte-order mark isn't part of the first thread's number" {
@@ -104,7 +105,7 @@ test "a thread called fail is refused, and doesn't fail the run" {
 
 test "a failure's message may read as an event, once the log has had one" {
   expect rebuilt("1 read fail; pass; fail lock timeout @ a.c:3").verdict
-    == :failed("lock timeout @ a.c:3")
+    == :failed(Failure { line: 3, message: "lock timeout @ a.c:3" })
 }
 
 test "a second @ doesn't change what's a comment or a failure" {

@@ -6,9 +6,21 @@ import ./entries { Action, Step }
 
 pub const no_events: [Size] = []
 
-pub type Verdict = passed | failed(message: Text)
-
 pub data Failure { line: Int, message: Text }
+
+// A run that has failed ends at its first failure, which is the one here.
+pub type Verdict = passed(line: Int) | failed(Failure)
+
+pub fn Verdict.line(self) -> Int {
+  match self {
+    :passed(line) => line
+    :failed(failure) => failure.line
+  }
+}
+
+// The failure that --failure picked, where that isn't the run's first. `has_gap` says whether the
+// log has events between the two, which the run doesn't.
+pub data LaterMatch { failure: Failure, has_gap: Bool }
 
 pub data Event { line: Int, series: SeriesId }
 
@@ -29,16 +41,7 @@ pub data History {
   nths: Map<(ThreadId, Action, PlaceId, Size), Int> = Map(),
 }
 
-pub data Run {
-  name: Text,
-  verdict: Verdict,
-  verdict_line: Int,
-  history: History,
-  // The failure where the events end, if --failure made a later one the verdict.
-  earlier_failure: Failure? = none,
-  // Whether the log has events between those two.
-  has_gap: Bool = false,
-}
+pub data Run { name: Text, verdict: Verdict, history: History, later_match: LaterMatch? }
 
 pub fn Run.has_failed(self) -> Bool { @verdict is :failed(_) }
 

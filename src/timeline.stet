@@ -3,7 +3,7 @@ import unicode
 import ./accesses { Triple }
 import ./catalog { Catalog, SeriesId, ThreadId, intern }
 import ./orderings { Ordering, ordering_row, orders_pair }
-import ./runs { Run }
+import ./runs { Failure, Run }
 
 // Returns a timeline from a failing run that has the ordering, and one from a passing run that
 // reverses it. Every ranked ordering has both. Where those are forced, a run gives no evidence.
@@ -94,16 +94,18 @@ fn events_table(catalog: Catalog, run: Run, take shown: List<Size>, marked: [Siz
 
 // The first of these lines says where the run's events end, and the last gives its verdict.
 fn ending_of(run: Run) -> List<Text> {
-  verdict = match run.verdict {
-    :passed => "It passed on line {run.verdict_line}."
-    :failed(message) => "It failed {on_line(run.verdict_line, message)}"
+  match (run.verdict, run.later_match) {
+    (:passed(line), _) => ["It passed on line {line}."]
+    (:failed(first), none) => ["It failed {on_line(first)}"]
+    (:failed(first), some(later)) => [
+      "Its events end at its first failure, {on_line(first)}",
+      "It failed {on_line(later.failure)}",
+    ]
   }
-
-  first = run.earlier_failure else return [verdict]
-  ["Its events end at its first failure, {on_line(first.line, first.message)}", verdict]
 }
 
-fn on_line(line: Int, message: Str) -> Text {
+fn on_line(failure: Failure) -> Text {
+  Failure { line, message } = failure
   if message.is_empty() { "on line {line}." } else { "on line {line}: {message}" }
 }
 
