@@ -1,7 +1,7 @@
 // Picks out the runs that failed in one way, for --failure.
 import ./catalog { Catalog }
 import ./entries { failure_message, reads_as_event, says_fail, says_pass, split_step }
-import ./rebuild { BadLog, Impossible, byte_order_mark, is_failure_at, lines_of, rebuild }
+import ./rebuild { BadLog, Impossible, is_failure_at, lines_of, rebuild, split_lines }
 import ./runs { Failure, LaterMatch, Run }
 
 spec fn says_fail_with(line: [u8], text: Str) -> Bool {
@@ -59,37 +59,58 @@ pub fn rebuild_if_kept(edit catalog: Catalog, name: Str, log: [u8], text: Str) -
     every event in kept.history.events { event.line <= at }
   }
 
-  lines = (log.strip_prefix(byte_order_mark) else log).split('\n').list()
-  if lines.all(line => failure_message(line) is none) { return rebuild(edit catalog, name, log) }
+  match choose(split_lines(log).list(), text) {
+    :keep(later_match) => Run { ..rebuild(edit catalog, name, log), later_match }
+    :leave_out => {
+      check(name, log)
+      none
+    }
+    :refuse(bad) => {
+      check(name, log)  // Any line that this refuses is the one to name.
+      fail bad
+    }
+  }
+}
 
-  chosen = lines.find_where(line => is_match(line, text)) else {
-    // The log may still be refused. It gets its own catalog, since the order of ids settles ties.
-    var scratch = Catalog()
-    _ = rebuild(edit scratch, name, log)
-    return none
+// Fails as `rebuild` would. The log gets a catalog of its own, since the order of ids settles ties.
+fn check(name: Str, log: [u8]) {
+  var scratch = Catalog()
+  _ = rebuild(edit scratch, name, log)
+}
+
+// What to do with a log. That has to be known before it's rebuilt, which changes the catalog.
+type Choice = keep(LaterMatch?) | leave_out | refuse(BadLog)
+
+fn choose(lines: [[u8]], text: Str) -> Choice {
+  first = lines.find_where(line => failure_message(line) is not none) else return :keep(none)
+  matching = lines.find_where(line => is_match(line, text)) else return :leave_out
+  if unclear_spawn(lines, matching) is some(at) {
+    return :refuse(BadLog { line: at + 1, message: Impossible.called_fail.message })
   }
 
-  run = rebuild(edit catalog, name, log)
-
-  // `rebuild` only refuses a thread called fail up to the first failure.
-  if reads_as_event(lines[chosen]) and lines[..chosen].find_where(spawns_fail) is some(at) {
-    fail BadLog { line: at + 1, message: Impossible.called_fail.message }
-  }
-
-  first = run.verdict.line() - 1
-  if first == chosen { return run }
-
-  message = failure_message(lines[chosen]) else panic("only a failure matches")
-  has_gap =
-    lines[first..chosen].any(line => { failure_message(line) is none and reads_as_event(line) })
-
-  Run { ..run, later_match: LaterMatch { failure: Failure { line: chosen + 1, message }, has_gap } }
+  if matching == first { return :keep(none) }
+  message = failure_message(lines[matching]) else panic("only a failure matches")
+  :keep(LaterMatch {
+    failure: Failure { line: matching + 1, message },
+    has_gap: has_events(lines[first..matching]),
+  })
 }
 
 fn is_match(line: [u8], text: Str) -> Bool {
   claim result == says_fail_with(line, text)
 
   failure_message(line) is some(message) and message.contains(text)
+}
+
+fn has_events(lines: [[u8]]) -> Bool {
+  lines.any(line => failure_message(line) is none and reads_as_event(line))
+}
+
+// Finds the spawn of a thread called fail, if the matching line could be an event of that thread.
+// `rebuild` refuses such a thread too, but only reads up to the first failure.
+fn unclear_spawn(lines: [[u8]], matching: Size) -> Size? {
+  if not reads_as_event(lines[matching]) { return none }
+  lines[..matching].find_where(spawns_fail)
 }
 
 fn spawns_fail(line: [u8]) -> Bool {

@@ -31,7 +31,11 @@ type Rebuilder {
   undeclared_counts: Map<(ThreadId, Action, PlaceId), Int> = Map(),
 }
 
-pub const byte_order_mark: [u8] = [0xef, 0xbb, 0xbf]
+const byte_order_mark: [u8] = [0xef, 0xbb, 0xbf]
+
+pub fn split_lines(log: [u8]) -> ByteParts {
+  (log.strip_prefix(byte_order_mark) else log).split('\n')
+}
 
 pub spec fn lines_of(log: [u8]) -> [[u8]] {
   (log.strip_prefix(byte_order_mark) else log).parts('\n')
@@ -100,7 +104,7 @@ pub fn rebuild(edit catalog: Catalog, name: Str, log: [u8]) -> Run {
   }
 
   var rebuilder = Rebuilder {}, line_number = 0
-  for line in (log.strip_prefix(byte_order_mark) else log).split('\n') {
+  for line in split_lines(log) {
     invariant 0 <= line_number <= lines.size and _rest.remaining() == lines[line_number..]
     invariant rebuilder.has_failed() == any at in 0..line_number { says_fail(lines[at]) }
     invariant if rebuilder.verdict is some(:passed(_)) {
