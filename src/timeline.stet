@@ -5,6 +5,8 @@ import ./catalog { Catalog, SeriesId, ThreadId, intern }
 import ./orderings { Ordering, ordering_row, orders_pair }
 import ./runs { Failure, Run }
 
+const marks: List<Text> = ["A", "B", "C"]
+
 // Returns a timeline from a failing run that has the ordering, and one from a passing run that
 // reverses it. Every ranked ordering has both. Where those are forced, a run gives no evidence.
 pub fn ordering_timelines(catalog: Catalog, runs: [Run], ordering: Ordering) -> List<Text> {
@@ -45,18 +47,23 @@ fn pair_timeline(catalog: Catalog, run: Run, ordering: Ordering) -> List<Text> {
     shown.push(last)
   }
 
-  events_table(catalog, run, shown, [first, second])
+  timeline(catalog, run, shown, [first, second])
 }
 
 pub fn triple_timeline(catalog: Catalog, run: Run, triple: Triple) -> List<Text> {
   var shown = with_neighbors(run, triple.a) + with_neighbors(run, triple.b)
   if triple.c is some(c) { shown += with_neighbors(run, c) }
-  events_table(catalog, run, shown, [triple.a, triple.b, triple.c])
+  timeline(catalog, run, shown, [triple.a, triple.b, triple.c])
 }
 
-const marks: List<Text> = ["A", "B", "C"]
-
 // `marked` has the events that are A, B and so on, or none for one that hadn't happened.
+fn timeline(catalog: Catalog, run: Run, take shown: List<Size>, marked: [Size?]) -> List<Text> {
+  heading: Text = "{if run.has_failed() { "Failing" } else { "Passing" }} run {run.name}:"
+  missing = marked.find(none).map(at => marks[at][..])
+  body = events_table(catalog, run, shown, marked) + ending(run, missing)
+  ["", heading] + body.map(line => "  {line}")
+}
+
 fn events_table(catalog: Catalog, run: Run, take shown: List<Size>, marked: [Size?]) -> List<Text> {
   shown.sort()
   shown.dedup()
@@ -82,25 +89,23 @@ fn events_table(catalog: Catalog, run: Run, take shown: List<Size>, marked: [Siz
     ])
   }
 
-  var lines: List<Text> = [
-    "",
-    "{if run.has_failed() { "Failing" } else { "Passing" }} run {run.name}:",
-  ]
-  for row in unicode.format_table(rows, [:left, :right]).lines() { lines.push("  {row}") }
-  var ending = ending_of(run)
-  if marked.find(none) is some(at) { ending.insert(1, "{marks[at]} had not happened by then.") }
-  lines + ending.map(line => "  {line}")
+  unicode.format_table(rows, [:left, :right]).lines().map(line => copy line)
 }
 
-// The first of these lines says where the run's events end, and the last gives its verdict.
-fn ending_of(run: Run) -> List<Text> {
-  match (run.verdict, run.later_match) {
-    (:passed(line), _) => ["It passed on line {line}."]
-    (:failed(first), none) => ["It failed {on_line(first)}"]
-    (:failed(first), some(later)) => [
-      "Its events end at its first failure, {on_line(first)}",
-      "It failed {on_line(later.failure)}",
-    ]
+// `missing` is the mark of an event that hadn't happened. "By then" has to come just after the line
+// where the run's events end, and not after a later failure.
+fn ending(run: Run, missing: Str?) -> List<Text> {
+  var lines: List<Text> = [end_of_events(run)]
+  if missing is some(mark) { lines.push("{mark} had not happened by then.") }
+  if run.later_match is some(later) { lines.push("It failed {on_line(later.failure)}") }
+  lines
+}
+
+fn end_of_events(run: Run) -> Text {
+  match run.verdict {
+    :passed(line) => "It passed on line {line}."
+    :failed(first) if run.later_match is none => "It failed {on_line(first)}"
+    :failed(first) => "Its events end at its first failure, {on_line(first)}"
   }
 }
 
