@@ -39,10 +39,20 @@ type Lane {
   unblocked: Size = 0,            // those that aren't forced to come after it
 }
 
-// The failing and the passing runs that have no more firsts, by their number of seconds. Each has
-// the opposite order for just those seconds, so they vote together, and a long run's firsts don't
-// cost a visit to every short run.
-type Ended = Map<Size, (Int, Int)>
+// The runs' votes on one first at a time, against each second. The firsts have to be taken in
+// order.
+type Poll {
+  lanes: List<Lane>,
+  // The runs that have no more firsts, by their number of seconds. Each has the opposite order for
+  // just those seconds, so they vote together, and a long run's firsts don't cost a visit to every
+  // short run.
+  ended: Map<Size, Counts> = Map(),
+  changes: Changes = Changes {},
+}
+
+// The seconds that could be proposed with one first. Below `low` no failing run has the ordering,
+// and from `high` on no passing run reverses it.
+data Window { low: Int, high: Int }
 
 // Counts of runs, in the same terms as an OrderingTally, and of the passing ones that have the
 // second and then the first, unforced.
@@ -69,57 +79,97 @@ pub fn sweep(
   floor: Score,
   propose: fn(Ordering, Score) -> Score,
 ) {
-  var lanes = lanes_of(catalog, runs, first, second)
-  var changes = Changes {}, least = floor, ended = Ended()
-
-  // A first can only be proposed if both a failing and a passing run have it.
-  for index in 0..min(most_firsts(lanes, true), most_firsts(lanes, false)) {
-    retire(edit lanes, index, edit ended)
-
-    // Below `low` no failing run has the ordering, and from `high` on no passing run reverses it.
-    var low = Int.max_value(), high = 0
-    for edit lane in lanes {
-      lane.advance(index)
-      if lane.run.has_failed() {
-        low = min(low, lane.overtaken)
-      } else {
-        high = max(high, lane.overtaken)
-      }
-    }
-
-    if low >= high { continue }
-    changes.reset(low, high)
-
-    // `low` never goes down, so these runs have nothing more to say.
-    ended.retain((seconds, _) => seconds > low)
-    for lane in lanes { lane.vote(index, edit changes) }
-    for seconds, (failing, passing) in ended {
-      changes.add(0, Counts { failing_opposite: failing, passing_opposite: passing })
-      changes.add(seconds, Counts { failing_opposite: -failing, passing_opposite: -passing })
-    }
+  var poll = Poll { lanes: lanes_of(catalog, runs, first, second) }, least = floor
+  for index in 0..poll.shared_firsts() {
+    poll.retire_lanes(index)
+    window = poll.advance(index) else continue
+    poll.collect_votes(index, window)
 
     // Finding what's forced costs more than all the rest, and few firsts score well enough to ask.
     // It can only lower a score.
-    var best = 0
-    changes.for_each((_, counts) => { best = max(best, counts.separation()) })
-    if best < least { continue }
-    for edit lane in lanes { lane.discount_forced(index, edit changes) }
-
-    var previous = 0
-    changes.for_each((second_index, counts) => {
-      separation = if counts.racing > 0 { counts.separation() } else { 0 }
-      if separation >= least and separation != previous {
-        ordering = Ordering {
-          first: Operation { series: first.series, index },
-          second: Operation { series: second.series, index: second_index },
-        }
-
-        least = propose(ordering, separation)
+    if poll.best_separation() < least { continue }
+    poll.discount_forced(index)
+    poll.for_each_new_score((second_index, separation) => {
+      if separation < least { return }
+      ordering = Ordering {
+        first: Operation { series: first.series, index },
+        second: Operation { series: second.series, index: second_index },
       }
 
-      previous = separation
+      least = propose(ordering, separation)
     })
   }
+}
+
+// A first can only be proposed if both a failing and a passing run have it.
+fn Poll.shared_firsts(self) -> Size { min(most_firsts(@lanes, true), most_firsts(@lanes, false)) }
+
+fn most_firsts(lanes: [Lane], has_failed: Bool) -> Size {
+  var most: Size = 0
+  for lane in lanes {
+    if lane.run.has_failed() == has_failed { most = max(most, lane.firsts.size) }
+  }
+
+  most
+}
+
+// Moves the runs that lack this first from `lanes` to `ended`.
+fn Poll.retire_lanes(edit self, index: Size) {
+  @lanes.retain(lane => {
+    if index < lane.firsts.size { return true }
+    edit counts = @ended.get_or_insert(lane.seconds.size, Counts {})
+    if lane.run.has_failed() { counts.failing_opposite += 1 } else { counts.passing_opposite += 1 }
+    false
+  })
+}
+
+// Moves each lane on to this first, and returns its window, unless that's empty.
+fn Poll.advance(edit self, index: Size) -> Window? {
+  var low = Int.max_value(), high = 0
+  for edit lane in @lanes {
+    lane.advance(index)
+    if lane.run.has_failed() {
+      low = min(low, lane.overtaken)
+    } else {
+      high = max(high, lane.overtaken)
+    }
+  }
+
+  if low < high { Window { low, high } } else { none }
+}
+
+// Counts the runs for and against each second in the window, forced or not.
+fn Poll.collect_votes(edit self, index: Size, window: Window) {
+  @changes.reset(window)
+  for lane in @lanes { lane.vote(index, edit @changes) }
+
+  // `low` never goes down, so the runs that are dropped here have nothing more to say.
+  @ended.retain((seconds, _) => seconds > window.low)
+  for seconds, counts in @ended {
+    @changes.add(0, counts)
+    @changes.add(seconds, counts.negated())
+  }
+}
+
+fn Poll.best_separation(edit self) -> Int {
+  var best = 0
+  @changes.for_each((_, counts) => { best = max(best, counts.separation()) })
+  best
+}
+
+fn Poll.discount_forced(edit self, index: Size) {
+  for edit lane in @lanes { lane.discount_forced(index, edit @changes) }
+}
+
+// Visits each second whose score differs from the one before. It's 0 if no passing run shows a
+// race.
+fn Poll.for_each_new_score(edit self, visit: fn(Int, Int)) {
+  var previous = 0
+  @changes.for_each((second, counts) => {
+    separation = if counts.racing > 0 { counts.separation() } else { 0 }
+    if separation != previous { visit(second, separation) }
+    previous = separation
+  })
 }
 
 // Returns a lane for each run that has either series, unless the two touch different objects there,
@@ -165,25 +215,6 @@ fn lane_without(first: Series, runs: [Run], second: Cell) -> Lane? {
   Lane { run, firsts: no_events, seconds: second.events }
 }
 
-fn most_firsts(lanes: [Lane], has_failed: Bool) -> Size {
-  var most: Size = 0
-  for lane in lanes {
-    if lane.run.has_failed() == has_failed { most = max(most, lane.firsts.size) }
-  }
-
-  most
-}
-
-// Moves the runs that lack this first from `lanes` to `ended`.
-fn retire(edit lanes: List<Lane>, index: Size, edit ended: Ended) {
-  lanes.retain(lane => {
-    if index < lane.firsts.size { return true }
-    edit counts = ended.get_or_insert(lane.seconds.size, (0, 0))
-    if lane.run.has_failed() { counts.0 += 1 } else { counts.1 += 1 }
-    false
-  })
-}
-
 fn Lane.advance(edit self, index: Size) {
   while @overtaken < @seconds.size and @seconds[@overtaken] < @firsts[index] { @overtaken += 1 }
 }
@@ -227,6 +258,16 @@ fn Counts.separation(self) -> Int {
   @failing_with * @passing_opposite - @failing_opposite * @passing_with
 }
 
+fn Counts.negated(self) -> Counts {
+  Counts {
+    failing_with: -@failing_with,
+    failing_opposite: -@failing_opposite,
+    passing_with: -@passing_with,
+    passing_opposite: -@passing_opposite,
+    racing: -@racing,
+  }
+}
+
 fn Counts.add(edit self, change: Counts) {
   @failing_with += change.failing_with
   @failing_opposite += change.failing_opposite
@@ -235,26 +276,25 @@ fn Counts.add(edit self, change: Counts) {
   @racing += change.racing
 }
 
-// The counts for the seconds in `low..high`, kept as how each differs from the one before. The
-// range can be as long as a loop, so nothing may go through all of it.
+// The counts for the seconds in a window, kept as how each differs from the one before. The
+// window can be as long as a loop, so nothing may go through all of it.
 type Changes {
-  low: Int = 0,
-  high: Int = 0,
+  window: Window = Window { low: 0, high: 0 },
   at_offset: List<Counts?> = [],
   offsets: List<Int> = [],  // those that have a change
 }
 
-fn Changes.reset(edit self, low: Int, high: Int) {
+fn Changes.reset(edit self, window: Window) {
   for offset in @offsets { @at_offset[offset] = none }
   @offsets.clear()
-  @at_offset.grow_to(high - low, none)
-  (@low, @high) = (low, high)
+  @at_offset.grow_to(window.high - window.low, none)
+  @window = window
 }
 
 // Adds to the counts of this second and all later ones.
 inline fn Changes.add(edit self, second: Int, change: Counts) {
-  if second >= @high { return }
-  offset = max(second - @low, 0)
+  if second >= @window.high { return }
+  offset = max(second - @window.low, 0)
   if edit @at_offset[offset] is some(sum) {
     sum.add(change)
   } else {
@@ -269,6 +309,6 @@ fn Changes.for_each(edit self, visit: fn(Int, Counts)) {
   @offsets.sort()
   for offset in @offsets {
     counts.add(@at_offset[offset] else panic("it's listed"))
-    visit(@low + offset, counts)
+    visit(@window.low + offset, counts)
   }
 }
