@@ -36,9 +36,12 @@ data Search {
   grids: List<Grid?>,
 }
 
-// One of the parts of a search that run side by side. `is_met` is for `rivals_of`.
-data Share { leaders: List<Candidate> = [], is_met: List<Bool> }
+// One of the parts of a search that run side by side.
+type Share { leaders: List<Candidate> = [], rival_finder: RivalFinder }
 
+// Groups differ in cost, so it takes a few shares for each core to keep them all busy. But each
+// share costs a copy of a RivalFinder, and `parallel.fold` advises 8 to 16 parts for such a list.
+// The number can't change a report.
 const share_count = 16
 
 // Returns the best ordering for each label and pair of sites. Rivals have met on an object, so they
@@ -53,10 +56,8 @@ fn leaders_of(catalog: Catalog, runs: [Run]) -> List<Candidate> {
   whole = parallel.fold(
     groups.size,
     share_count,
-    Share { is_met: List.filled(columns.size, false) },
-    (edit share, at) => {
-      share.leaders += search.leaders_among(groups[at], edit share.is_met)
-    },
+    Share { rival_finder: RivalFinder(columns.size) },
+    (edit share, at) => share.search_group(search, groups[at]),
     (edit share, take later) => { share.leaders += later.leaders },
   )
 
@@ -68,30 +69,40 @@ fn label_and_site(catalog: Catalog, id: SeriesId) -> (Str, Site) {
   (catalog.object_label(series.target), series.site())
 }
 
-// Returns the best ordering that any of these firsts has with each site.
-fn Search.leaders_among(self, firsts: [SeriesId], edit is_met: [Bool]) -> List<Candidate> {
+// Adds the best ordering that any of these firsts has with each site.
+fn Share.search_group(edit self, search: Search, firsts: [SeriesId]) {
+  catalog = search.catalog
   var best = Map<Site, Candidate>()
   for id in firsts {
-    column = @columns[Int(id)]
-    for rival in rivals_of(@catalog, @users, column, edit is_met) {
-      site = @catalog.series(rival).site()
+    column = search.columns[Int(id)]
+    for rival in @rival_finder.rivals_of(search, column) {
+      site = catalog.series(rival).site()
       floor = best.get(site)?.separation else 1
-      if @grids[Int(id)] is some(first)
-          and @grids[Int(rival)] is some(second)
-          and not may_reach(@layout, first, second, floor) {
-        continue
-      }
-
-      sweep(@catalog, @runs, column, @columns[Int(rival)], floor, (ordering, separation) => {
-        candidate = Candidate { ordering, separation }
-        edit leader = best.get_or_insert(site, candidate)
-        if candidate.standing(@catalog) < leader.standing(@catalog) { leader = candidate }
-        leader.separation
-      })
+      if search.rules_out(id, rival, floor) { continue }
+      sweep(
+        catalog,
+        search.runs,
+        column,
+        search.columns[Int(rival)],
+        floor,
+        (ordering, separation) => {
+          candidate = Candidate { ordering, separation }
+          edit leader = best.get_or_insert(site, candidate)
+          if candidate.standing(catalog) < leader.standing(catalog) { leader = candidate }
+          leader.separation
+        },
+      )
     }
   }
 
-  best.values()
+  @leaders += best.values()
+}
+
+// A series that has no grid is always swept.
+fn Search.rules_out(self, first: SeriesId, second: SeriesId, floor: Score) -> Bool {
+  @grids[Int(first)] is some(first_grid)
+    and @grids[Int(second)] is some(second_grid)
+    and not may_reach(@layout, first_grid, second_grid, floor)
 }
 
 data Candidate { ordering: Ordering, separation: Score }
@@ -130,30 +141,32 @@ fn users_of(catalog: Catalog, run: Run) -> Users {
   users
 }
 
+// Has a mark for each series, which is false between calls. Using a Set to skip the series that
+// have been met is many times slower.
+type RivalFinder { is_met: List<Bool> }
+
+fn RivalFinder.new(series_count: Size) -> RivalFinder {
+  RivalFinder { is_met: List.filled(series_count, false) }
+}
+
 // Returns the other threads' series that conflict with this one on an object of some passing run.
-// `is_met` is all false before and after. A Set in its place is many times slower.
-fn rivals_of(
-  catalog: Catalog,
-  users: [Users],
-  column: Column,
-  edit is_met: [Bool],
-) -> List<SeriesId> {
-  series = catalog.series(column.series)
+fn RivalFinder.rivals_of(edit self, search: Search, column: Column) -> List<SeriesId> {
+  series = search.catalog.series(column.series)
   var met = List<SeriesId>()
   for action in Action.all {
     if not conflicts(series.action, action) { continue }
     for cell in column.cells {
       object = cell.object else continue
-      others = users[cell.run].get((object, action)) else continue
+      others = search.users[cell.run].get((object, action)) else continue
       for other in others {
-        if not is_met[Int(other)] {
-          is_met[Int(other)] = true
+        if not @is_met[Int(other)] {
+          @is_met[Int(other)] = true
           met.push(other)
         }
       }
     }
   }
 
-  for other in met { is_met[Int(other)] = false }
-  met.sorted().filter(other => catalog.series(other).thread != series.thread)
+  for other in met { @is_met[Int(other)] = false }
+  met.sorted().filter(other => search.catalog.series(other).thread != series.thread)
 }
