@@ -1,7 +1,7 @@
 // Rules out a pair of series before it's swept. A lock that 16 threads take at 100 places has
 // millions of pairs, and few can match the best so far. The screen compares many runs at once, and
 // ignores what's forced, which can only lower a score. So it never rules out a pair that could.
-import ./catalog { Catalog }
+import ./catalog { Catalog, Target }
 import ./runs { Run }
 import ./sweep { Column, Score }
 
@@ -36,32 +36,46 @@ pub type Grid {
   is_cut: Bool,
 }
 
-// Returns none for a series that can't be screened. One on a thread's second undeclared object may
-// be silent in a run that lacks it, and a rare one is quicker to sweep.
+// Returns none for a series that can't be screened, or isn't worth it. It's then always swept.
 pub fn grid_of(catalog: Catalog, runs: [Run], layout: Layout, column: Column) -> Grid? {
-  if catalog.series(column.series).target is not :created(_) | :undeclared(1) { return none }
+  // A grid can't show all that the runs say of some targets.
+  if not fits_a_grid(catalog.series(column.series).target) { return none }
 
   // An event can only be proposed if some passing run has it.
   var needed = 0, total = 0
   for cell in column.cells {
+    // A slot couldn't tell this run's last events from `absent`.
+    if runs[cell.run].history.events.size >= absent { return none }
     total += cell.events.size
     if not runs[cell.run].has_failed() { needed = max(needed, cell.events.size) }
   }
 
+  // No passing run has the series, or it's too rare to fill a row, and so is quicker to sweep.
   depth = min(needed, slots_per_event * total / runs.size)
   if depth == 0 { return none }
+
   var objects = List.filled(runs.size, absent)
   var events = List.filled((depth + 1) * runs.size, absent)
   for cell in column.cells {
-    if runs[cell.run].history.events.size >= absent { return none }
     slot = layout.slots[cell.run]
-    objects[slot] = i32(try cell.object)
+    objects[slot] = i32(cell.object else panic("only a spawn or a join has no object"))
     for index, event in cell.events.first_items(depth) {
       events[index * runs.size + slot] = i32(event)
     }
   }
 
   Grid { objects, events, depth, is_cut: depth < needed }
+}
+
+table fits_a_grid(target: Target) -> Bool {
+  :created(_)    => true
+  // A run lacks this series only if its thread did that to no undeclared object at all.
+  :undeclared(1) => true
+  // A run that lacks this one may have counted the object differently. It then gives no evidence,
+  // and a grid can't show that.
+  :undeclared(_) => false
+  // A spawn or a join has no object, and races with nothing.
+  :thread(_)     => false
 }
 
 // Returns false only if `sweep` would propose nothing for these series at this floor.
