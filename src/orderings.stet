@@ -172,6 +172,19 @@ fn is_pair_forced(run: Run, ordering: Ordering) -> Bool {
   forces_either_way(run, first, second)
 }
 
+// Judges one run. For speed, the search judges them again in its own ways, and the lanes in
+// sweep.stet and the grids in screen.stet must agree with this on when a run gives no evidence. If
+// they don't, a better ordering can be missed, and no claim would notice. So change all three
+// together:
+//
+//   The run                       Lanes                  Grids
+//   has neither event             cast no vote           both are `absent`, so neither is earlier
+//   touches different objects     `lanes_of` skips it    `may_reach` lets the pair through
+//   counted an object otherwise   `lanes_of` skips it    `fits_a_grid` refuses the series
+//   failed, and is blameless      `Lane.vote`            count it, which only raises the bound
+//   forces the order it favors    `discount_forced`      count it, which only raises the bound
+//
+// sweep.tests compares the lanes with this function, and screen.tests the grids with the lanes.
 pub fn ordering_row(catalog: Catalog, run: Run, ordering: Ordering) -> OrderingRow {
   claim is_fair(result, run, ordering)
 

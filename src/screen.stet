@@ -1,6 +1,9 @@
 // Rules out a pair of series before it's swept. A lock that 16 threads take at 100 places has
 // millions of pairs, and few can match the best so far. The screen compares many runs at once, and
 // ignores what's forced, which can only lower a score. So it never rules out a pair that could.
+//
+// That depends on when `ordering_row` says that a run gives no evidence, since leaving out a run
+// that counts against an ordering raises its score. The comment there lists the cases.
 import ./catalog { Catalog, Target }
 import ./runs { Run }
 import ./sweep { Column, Score }

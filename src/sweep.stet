@@ -2,6 +2,8 @@
 // asking every run about each would take far too long. But a series' events are in order, so one
 // number, how many of them came first, says what a run thinks of them all. The score can only
 // change at those numbers, so nothing between them is visited.
+//
+// A lane has to vote just as `ordering_row` would judge its run. The comment there lists the cases.
 import ./catalog { Catalog, Operation, Series, SeriesId }
 import ./orderings { Ordering, is_blameless }
 import ./runs { Run, no_events }
