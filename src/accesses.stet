@@ -2,8 +2,8 @@
 import ./catalog { Catalog, Site }
 import ./runs { Run }
 
-// All the triples that have these sites, on objects that have this label.
-pub data Interruption { label: Str, a: Site, b: Site, c: Site }
+// All the triples that have these sites, on objects that have this name.
+pub data Interruption { object_name: Str, a: Site, b: Site, c: Site }
 
 // Three accesses to one object. C is the next one after A by A's thread, and B is another thread's.
 // Where A's thread never accessed the object again, there's no C.
@@ -14,7 +14,7 @@ pub fn Triple.has_b_between(self) -> Bool { @a < @b and (@c is not some(c) or @b
 // How far it is from the first of the events to the last.
 pub fn Triple.span(self) -> Int { max(@b, @c else @a) - min(@a, @b) }
 
-pub data Access { label: Str, site: Site, object: Size, thread: Size }
+pub data Access { object_name: Str, site: Site, object: Size, thread: Size }
 
 pub fn access_at(catalog: Catalog, run: Run, event: Size) -> Access? {
   from catalog
@@ -23,7 +23,7 @@ pub fn access_at(catalog: Catalog, run: Run, event: Size) -> Access? {
   series = catalog.series(id)
   if series.action is not :read | :write | :free { return none }
   Access {
-    label: catalog.object_label(series.target),
+    object_name: catalog.object_name(series.target),
     site: series.site(),
     object: run.object_of(id) else panic("an access has an object"),
     thread: run.history.order.thread_of(event),
@@ -40,7 +40,7 @@ type ByObject<T> = Map<Size, List<T>>
 
 pub type Accesses {
   pub readonly run: read Run,
-  // By label, and the sites of A and C.
+  // By object name, and the sites of A and C.
   gaps: Map<(Str, Site, Site?), ByObject<Gap>> = Map(),
   visits: Map<(Str, Site), ByObject<Visits>> = Map(),
 }
@@ -51,7 +51,7 @@ pub fn Accesses.new(catalog: Catalog, run: Run) -> Accesses {
   var accesses = Accesses { run }
   for _, track in run.history.tracks {
     access = access_at(catalog, run, track.events[0]) else continue
-    edit by_object = accesses.visits.get_or_insert((access.label, access.site), Map())
+    edit by_object = accesses.visits.get_or_insert((access.object_name, access.site), Map())
     by_object.get_or_insert(access.object, [])
       .push(Visits { thread: access.thread, events: track.events })
   }
@@ -72,11 +72,12 @@ pub fn Accesses.new(catalog: Catalog, run: Run) -> Accesses {
 fn Accesses.add_gap(edit self, a: Size, access: Access, c: Size?, c_site: Site?) {
   from access
 
-  edit by_object = @gaps.get_or_insert((access.label, access.site, c_site), Map())
+  edit by_object = @gaps.get_or_insert((access.object_name, access.site, c_site), Map())
   by_object.get_or_insert(access.object, []).push(Gap { thread: access.thread, a, c })
 }
 
-// Lists each label and site that the run has, with each site that came next there, if any did.
+// Lists each object name and site that the run has, with each site that came next there, if any
+// did.
 pub fn Accesses.sequels(self) -> List<(Str, Site, Site?)> { @gaps.keys() }
 
 // Whether to look for an interruption's whole triples, or for an A that had no C.
@@ -90,8 +91,8 @@ pub spec fn Accesses.holds(
   triple: Triple,
 ) -> Bool {
   c_site: Site? = if ending is :with_c { interruption.c } else { none }
-  @gaps.get((interruption.label, interruption.a, c_site)) is some(gaps)
-    and @visits.get((interruption.label, interruption.b)) is some(visits)
+  @gaps.get((interruption.object_name, interruption.a, c_site)) is some(gaps)
+    and @visits.get((interruption.object_name, interruption.b)) is some(visits)
     and any object, own in gaps {
       visits.get(object) is some(others) and any gap in own {
         gap.a == triple.a
@@ -108,8 +109,8 @@ pub spec fn Accesses.lacks(self, interruption: Interruption) -> Bool {
 pub fn Accesses.has_any_triple(self, interruption: Interruption) -> Bool {
   claim result or @lacks(interruption)
 
-  gaps = @gaps.get((interruption.label, interruption.a, interruption.c)) else return false
-  visits = @visits.get((interruption.label, interruption.b)) else return false
+  gaps = @gaps.get((interruption.object_name, interruption.a, interruption.c)) else return false
+  visits = @visits.get((interruption.object_name, interruption.b)) else return false
   if gaps.size < visits.size {
     gaps.any((object, own) => visits.get(object) is some(others) and has_two_threads(own, others))
   } else {
@@ -131,8 +132,8 @@ pub fn Accesses.has_triple(
   test: fn(Triple) -> Bool,
 ) -> Bool {
   c_site: Site? = if ending is :with_c { interruption.c } else { none }
-  gaps = @gaps.get((interruption.label, interruption.a, c_site)) else return false
-  visits = @visits.get((interruption.label, interruption.b)) else return false
+  gaps = @gaps.get((interruption.object_name, interruption.a, c_site)) else return false
+  visits = @visits.get((interruption.object_name, interruption.b)) else return false
 
   // One site may touch all the objects of a run, and the other just a few.
   for at in 0..min(gaps.size, visits.size) {

@@ -3,11 +3,11 @@ import ./helpers { study_of }
 
 // Lists the triples of a read at `a`, a write at `b` and a write at `c`. Events are counted from 0,
 // after the spawns of threads 2 and 3.
-fn triples(short: Str, label: Str = "an object", ending: Ending = :with_c) -> List<Text> {
+fn triples(short: Str, object_name: Str = "an object", ending: Ending = :with_c) -> List<Text> {
   study = study_of(["1 spawn 2 @ a; 1 spawn 3 @ b; {short}; 1 send q @ c; pass"])
   var known = copy study.catalog, found = List<Text>()
   interruption = Interruption {
-    label,
+    object_name,
     a: Site { action: :read, place: known.place_id("a") },
     b: Site { action: :write, place: known.place_id("b") },
     c: Site { action: :write, place: known.place_id("c") },

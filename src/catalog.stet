@@ -7,9 +7,9 @@ pub type ObjectId = distinct Int
 pub type PlaceId = distinct Int
 pub type SeriesId = distinct Int
 
-// A thread or an object is the nth that its creator made with this label. Only the first thread of
-// a run has no creator.
-pub data Origin { creator: ThreadId?, label: Text, nth: Int }
+// A thread or an object is the nth that its creator made with this name, which is its NAME or
+// else its place. Only the first thread of a run has no creator.
+pub data Origin { creator: ThreadId?, name: Text, nth: Int }
 
 // An object whose creation isn't logged can only be told by how it's used: it's the nth different
 // one that this thread has done this action to, at this place.
@@ -68,32 +68,33 @@ pub fn Catalog.thread_name(self, id: ThreadId) -> Text {
   var names = List<Text>(), next: ThreadId? = id
   while next is some(thread) {
     origin = @threads.key_at(Int(thread))
-    names.push(origin.name())
+    names.push(origin.numbered_name())
     next = origin.creator
   }
 
   names.reversed().join("/")
 }
 
-// An object that the first thread made goes by its own name alone.
-pub fn Catalog.object_name(self, id: ObjectId) -> Text {
+// Tells one object from all others, as in `box#2 of main/worker`. The creator is left out if it's
+// the first thread.
+pub fn Catalog.describe_object(self, id: ObjectId) -> Text {
   origin = @objects.key_at(Int(id))
   if origin.creator is some(thread) and @creator(thread) is not none {
-    return "{origin.name()} of {@thread_name(thread)}"
+    return "{origin.numbered_name()} of {@thread_name(thread)}"
   }
 
-  origin.name()
+  origin.numbered_name()
 }
 
-// What an object has in common with the others of its kind. All that have no `new` are one kind.
-pub fn Catalog.object_label(self, target: Target) -> Str {
+// README.md's object name, which has no creator or `#2`. All that have no `new` share one.
+pub fn Catalog.object_name(self, target: Target) -> Str {
   from self
 
-  if target is :created(id) { @objects.key_at(Int(id)).label } else { "an object" }
+  if target is :created(id) { @objects.key_at(Int(id)).name } else { "an object" }
 }
 
-fn Origin.name(self) -> Text {
-  if @nth == 1 { @label } else { "{@label}#{@nth}" }
+fn Origin.numbered_name(self) -> Text {
+  if @nth == 1 { @name } else { "{@name}#{@nth}" }
 }
 
 // Returns the key's position in the set, adding it if it's new.

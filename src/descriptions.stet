@@ -12,9 +12,9 @@ pub fn describe_ordering(catalog: Catalog, ordering: Ordering) -> List<Text> {
 
 // These lines also settle a tie between interruptions, so rewording them may change a ranking.
 pub fn describe_interruption(catalog: Catalog, interruption: Interruption) -> List<Text> {
-  Interruption { label, a, b, c } = interruption
+  Interruption { object_name, a, b, c } = interruption
   [
-    "A: a thread {a.action.verb} {label} at {catalog.place(a.place)}",
+    "A: a thread {a.action.verb} {object_name} at {catalog.place(a.place)}",
     "B: another thread {b.action.verb} it at {catalog.place(b.place)}",
     "C: A's thread {c.action.verb} it at {catalog.place(c.place)}",
   ]
@@ -24,7 +24,7 @@ fn describe_operation(catalog: Catalog, operation: Operation) -> Text {
   series = catalog.series(operation.series)
   target: Text = match series.target {
     :thread(id) => catalog.thread_name(id)
-    :created(id) => catalog.object_name(id)
+    :created(id) => catalog.describe_object(id)
     :undeclared(1) => "an object"
     :undeclared(nth) => "its {ordinal(nth)} object"
   }

@@ -49,7 +49,7 @@ fn add_suspects(edit suspects: Set<Interruption>, survey: Survey, run: Run) {
 
   for _, recent in objects {
     for _, (a, access) in recent.by_thread {
-      if survey.usual_site_after(access.label, access.site) is some(c) {
+      if survey.usual_site_after(access.object_name, access.site) is some(c) {
         recent.add_since(edit suspects, a, access, c)
       }
     }
@@ -63,7 +63,7 @@ fn Recent.add_since(self, edit suspects: Set<Interruption>, a: Size, access: Acc
   if @last == a { return }
   for b, event in @at_site {
     if event > a and can_interrupt(access.site, b, c) {
-      suspects.add(Interruption { label: access.label, a: access.site, b, c })
+      suspects.add(Interruption { object_name: access.object_name, a: access.site, b, c })
     }
   }
 }

@@ -3,14 +3,14 @@ import ./helpers { Study, study_of }
 import ./model { replay }
 import ./programs { Trace, log_of, plain_log_of, traces_for }
 
-// Ranks runs that each begin by starting threads 2, 3 and 4. A finding is written as its label, its
-// three places, and its separation.
+// Ranks runs that each begin by starting threads 2, 3 and 4. A finding is written as its object
+// name, its three places, and its separation.
 fn findings(shorts: List<Text>) -> List<Text> {
   study = study_of(shorts.map(short => "1 spawn 2; 1 spawn 3; 1 spawn 4; {short}"))
   rank_interruptions(study.catalog, study.runs).map(found => {
-    Interruption { label, a, b, c } = found.interruption
+    Interruption { object_name, a, b, c } = found.interruption
     places = [a, b, c].map(site => study.catalog.place(site.place)).join(" ")
-    "{label} {places}: {found.separation()}"
+    "{object_name} {places}: {found.separation()}"
   })
 }
 

@@ -27,8 +27,8 @@ pub fn Survey.new(catalog: Catalog, runs: [Run]) -> Survey {
   var usual_sites = Map<(Str, Site), Site?>()
   for log in logs {
     if log.run.has_failed() { continue }
-    for (label, site, next) in log.sequels() {
-      edit usual = usual_sites.get_or_insert((label, site), next)
+    for (object_name, site, next) in log.sequels() {
+      edit usual = usual_sites.get_or_insert((object_name, site), next)
       if usual != next { usual = none }
     }
   }
@@ -37,8 +37,8 @@ pub fn Survey.new(catalog: Catalog, runs: [Run]) -> Survey {
 }
 
 // Returns the site that every such access has next, in every passing run, if there's one.
-pub fn Survey.usual_site_after(self, label: Str, site: Site) -> Site? {
-  try @usual_sites.get((label, site))
+pub fn Survey.usual_site_after(self, object_name: Str, site: Site) -> Site? {
+  try @usual_sites.get((object_name, site))
 }
 
 // How many runs are in each row.
@@ -83,7 +83,7 @@ pub fn InterruptionEvidence.separation(self) -> Int { separation_of(@failing, @p
 pub fn Survey.weigh_interruption(self, interruption: Interruption) -> InterruptionEvidence? {
   claim if result is some(found) { found.is_true_of(@catalog, @logs) }
 
-  expects_c = @usual_site_after(interruption.label, interruption.a) == interruption.c
+  expects_c = @usual_site_after(interruption.object_name, interruption.a) == interruption.c
   rows = @logs.map(log => interruption_row(@catalog, log, interruption, expects_c))
   (failing, passing) = (@tally(rows, true), @tally(rows, false))
   if separation_of(failing, passing) <= 0 { return none }

@@ -17,7 +17,7 @@ fn weighed(shorts: List<Text>) -> Weighed? {
   study = study_of(shorts.map(short => "1 spawn 2; 1 spawn 3; {short}"))
   var known = copy study.catalog
   found = try Survey(study.catalog, study.runs).weigh_interruption(Interruption {
-    label: "an object",
+    object_name: "an object",
     a: Site { action: :read, place: known.place_id("a") },
     b: Site { action: :write, place: known.place_id("b") },
     c: Site { action: :write, place: known.place_id("c") },

@@ -182,7 +182,7 @@ fn key_of(known: Catalog, operation: Operation) -> Key {
   series = known.series(operation.series)
   target = match series.target {
     :thread(id) => known.thread_name(id)
-    :created(id) => known.object_name(id)
+    :created(id) => known.describe_object(id)
     :undeclared(nth) => "{nth}"
   }
 

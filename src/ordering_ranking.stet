@@ -11,7 +11,7 @@ import ./sweep { Column, Score, columns_of, sweep }
 // The series that do each action to each object of one run.
 type Users = Map<(Size, Action), List<SeriesId>>
 
-// Returns the best ordering for each object label and pair of sites, best first. One bug shows up
+// Returns the best ordering for each object name and pair of sites, best first. One bug shows up
 // again in each turn of a loop, in each thread that runs the same code, and on each object of one
 // kind, so those make one finding.
 pub fn rank_orderings(catalog: Catalog, runs: [Run]) -> List<OrderingEvidence> {
@@ -44,15 +44,15 @@ type Share { leaders: List<Candidate> = [], rival_finder: RivalFinder }
 // The number can't change a report.
 const share_count = 16
 
-// Returns the best ordering for each label and pair of sites. Rivals have met on an object, so they
-// have one label, and the firsts of each label and site can be searched apart.
+// Returns the best ordering for each object name and pair of sites. Rivals have met on an object,
+// so they have one name, and the firsts of each object name and site can be searched apart.
 fn leaders_of(catalog: Catalog, runs: [Run]) -> List<Candidate> {
   users = runs.map(run => if run.has_failed() { Users() } else { users_of(catalog, run) })
   columns = columns_of(catalog, runs)
   layout = Layout(runs)
   grids = columns.map(column => grid_of(catalog, runs, layout, column))
   search = Search { catalog, runs, users, columns, layout, grids }
-  groups = catalog.series_ids().group_by(id => label_and_site(catalog, id)).values()
+  groups = catalog.series_ids().group_by(id => name_and_site(catalog, id)).values()
   whole = parallel.fold(
     groups.size,
     share_count,
@@ -64,9 +64,9 @@ fn leaders_of(catalog: Catalog, runs: [Run]) -> List<Candidate> {
   whole.leaders
 }
 
-fn label_and_site(catalog: Catalog, id: SeriesId) -> (Str, Site) {
+fn name_and_site(catalog: Catalog, id: SeriesId) -> (Str, Site) {
   series = catalog.series(id)
-  (catalog.object_label(series.target), series.site())
+  (catalog.object_name(series.target), series.site())
 }
 
 // Adds the best ordering that any of these firsts has with each site.

@@ -207,7 +207,7 @@ fn Rebuilder.is_event(self, line: [u8]) -> Bool {
 
 fn Rebuilder.add_event(edit self, edit catalog: Catalog, line: Int, step: Step) {
   if @threads.is_empty() {
-    @threads.push(catalog.thread_id(Origin { creator: none, label: "main", nth: 1 }))
+    @threads.push(catalog.thread_id(Origin { creator: none, name: "main", nth: 1 }))
   }
 
   // This comes before the other checks, since a reused number may be what makes them fail.
@@ -274,12 +274,12 @@ fn Rebuilder.add_object(edit self, number: Str, created_as: ObjectId?) -> Size {
   @objects.size - 1
 }
 
-// Counting each label apart keeps an extra thread or object of one kind from shifting the others.
+// Counting each name apart keeps an extra thread or object of one kind from shifting the others.
 fn Rebuilder.next_origin(edit self, creator: ThreadId, step: Step) -> Origin {
-  label: Text = if step.name.is_empty() { "({step.place})" } else { step.name }
-  edit count = @creation_counts.get_or_insert((creator, step.action, label), 0)
+  name: Text = if step.name.is_empty() { "({step.place})" } else { step.name }
+  edit count = @creation_counts.get_or_insert((creator, step.action, name), 0)
   count += 1
-  Origin { creator, label, nth: count }
+  Origin { creator, name, nth: count }
 }
 
 fn Rebuilder.identify(

@@ -56,7 +56,7 @@ test "threads and objects are named for their creators" {
   id = last_series(edit known, "1 spawn 2 w; 1 spawn 3 w; 3 spawn 4; 3 new x box; 4 read x")
   series = known.series(id)
   expect known.thread_name(series.thread) == "main/w#2/(p)"
-  expect series.target is :created(object) and known.object_name(object) == "box of main/w#2"
+  expect series.target is :created(object) and known.describe_object(object) == "box of main/w#2"
 }
 
 test "a spawn and a join force order" {

@@ -174,7 +174,7 @@ fn holding(catalog: Catalog, run: Run, event: Size, edit objects: Set<Size?>) ->
 fn target_name(catalog: Catalog, run: Run, series: SeriesId, edit objects: Set<Size?>) -> Text {
   match catalog.series(series).target {
     :thread(id) => catalog.thread_name(id)
-    :created(id) => catalog.object_name(id)
+    :created(id) => catalog.describe_object(id)
     :undeclared(_) => "object {intern(edit objects, run.history.tracks[series].object) + 1}"
   }
 }
