@@ -26,7 +26,7 @@ pub fn access_at(catalog: Catalog, run: Run, event: Size) -> Access? {
     object_name: catalog.object_name(series.target),
     site: series.site(),
     object: run.object_of(id) else panic("an access has an object"),
-    thread: run.history.order.thread_of(event),
+    thread: run.history.order.thread_index_of(event),
   }
 }
 

@@ -1,5 +1,6 @@
 // Which events of one run are forced to come before which others, kept as vector clocks.
-// Events are numbered in the order they're added, and threads by small numbers.
+// Events are numbered in the order they're added, and threads by small indexes. An index only means
+// something within its run, unlike a ThreadId.
 import ./clocks { Clock, Clocks }
 
 // An event comes after every event of thread t whose number is below its clock's entry for t.
@@ -17,7 +18,7 @@ pub fn Causality.new() -> Causality { Causality {} }
 
 pub fn Causality.event_count(self) -> Size { @stamps.size }
 
-pub fn Causality.thread_of(self, event: Size) -> Size {
+pub fn Causality.thread_index_of(self, event: Size) -> Size {
   require event < @event_count()
 
   @stamps[event].thread
@@ -27,7 +28,7 @@ pub fn Causality.thread_of(self, event: Size) -> Size {
 pub fn Causality.forces(self, earlier: Size, later: Size) -> Bool {
   require earlier < @event_count(), later < @event_count()
 
-  earlier < @horizon(later, @thread_of(earlier))
+  earlier < @horizon(later, @thread_index_of(earlier))
 }
 
 // Adds an event of `thread`. `previous` is that thread's last event, or else the one that started
@@ -36,20 +37,21 @@ pub fn Causality.add(edit self, thread: Size, previous: Size?, source: Size?) ->
   require previous is not some(event) or event < @event_count()
   require source is not some(event) or event < @event_count()
   claim result == (old self).event_count() and @event_count() == result + 1
-  claim @thread_of(result) == thread and @forces(result, result)
+  claim @thread_index_of(result) == thread and @forces(result, result)
 
   // The new event comes after its own thread's events, after whatever its two causes come after,
   // and after nothing else. So a chain of causes is followed however long it is.
   claim every earlier in 0..result {
     @forces(earlier, result)
-      == ((old self).thread_of(earlier) == thread
+      == ((old self).thread_index_of(earlier) == thread
         or (previous is some(cause) and (old self).forces(earlier, cause))
         or (source is some(cause) and (old self).forces(earlier, cause)))
   }
 
   // What was settled stays settled, and nothing that's there already has to wait for the new event.
   claim every earlier in 0..result {
-    @thread_of(earlier) == (old self).thread_of(earlier) and not @forces(result, earlier)
+    @thread_index_of(earlier) == (old self).thread_index_of(earlier)
+      and not @forces(result, earlier)
   }
 
   claim every earlier in 0..result {

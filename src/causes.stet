@@ -143,12 +143,12 @@ pub type Causes {
   claim @mail.follows(@steps)
   claim every number: Text { @threads.get(number)?.latest == latest(@steps, number) }
   claim @thread_count > 0
-    and every event in 0..@order.event_count() { @order.thread_of(event) < @thread_count }
+    and every event in 0..@order.event_count() { @order.thread_index_of(event) < @thread_count }
   claim every _, thread in @threads {
     thread.index < @thread_count
       and thread.latest < @order.event_count()
       and every event in 0..@order.event_count() {
-        if @order.thread_of(event) == thread.index { @order.forces(event, thread.latest) }
+        if @order.thread_index_of(event) == thread.index { @order.forces(event, thread.latest) }
       }
   }
   claim every a, one in @threads {

@@ -217,7 +217,7 @@ fn Rebuilder.add_event(edit self, edit catalog: Catalog, line: Int, step: Step) 
   if step.action is :spawn and step.target == "fail" { fail Impossible.called_fail }
   if step.action is :recv and source is some(send) { @history.sends[event] = send }
 
-  thread = @threads[@causes.order.thread_of(event)]
+  thread = @threads[@causes.order.thread_index_of(event)]
   place = catalog.place_id(step.place)
   var object: Size? = none
   target: Target = match step.action {

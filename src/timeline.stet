@@ -135,10 +135,10 @@ fn with_neighbors(run: Run, event: Size) -> List<Size> {
 }
 
 fn is_same_thread(run: Run, a: Size, b: Size) -> Bool {
-  run.history.order.thread_of(a) == run.history.order.thread_of(b)
+  run.history.order.thread_index_of(a) == run.history.order.thread_index_of(b)
 }
 
-fn thread_of(catalog: Catalog, run: Run, event: Size) -> ThreadId {
+fn thread_id_of(catalog: Catalog, run: Run, event: Size) -> ThreadId {
   catalog.series(run.history.events[event].series).thread
 }
 
@@ -146,7 +146,7 @@ fn describe(catalog: Catalog, run: Run, event: Size, edit objects: Set<Size?>) -
   series = run.history.events[event].series
   what = "{catalog.series(series).action.verb} {target_name(catalog, run, series, edit objects)}"
   send = run.history.sends.get(event) else return what
-  sender = catalog.thread_name(thread_of(catalog, run, send))
+  sender = catalog.thread_name(thread_id_of(catalog, run, send))
   "{what}, sent by {sender} on line {run.history.events[send].line}"
 }
 
