@@ -66,6 +66,7 @@ pub spec fn is_order_of(order: Causality, steps: [Step]) -> Bool {
   }
 }
 
+// No run could have had this step.
 pub table Impossible | message: Str {
   unknown_thread     | "no earlier line spawns this thread, so it can't be matched with other runs"
   after_join         | "this thread has already been joined"

@@ -1,7 +1,7 @@
 // Picks out the runs that failed in one way, for --failure.
 import ./catalog { Catalog }
 import ./entries { failure_message, reads_as_event, says_fail, says_pass, split_step }
-import ./rebuild { BadLog, Impossible, is_failure_at, lines_of, rebuild, split_lines }
+import ./rebuild { BadLog, Unclear, is_failure_at, lines_of, rebuild, split_lines }
 import ./runs { Failure, LaterMatch, Run }
 
 spec fn says_fail_with(line: [u8], text: Str) -> Bool {
@@ -85,7 +85,7 @@ fn choose(lines: [[u8]], text: Str) -> Choice {
   first = lines.find_where(line => failure_message(line) is not none) else return :keep(none)
   matching = lines.find_where(line => is_match(line, text)) else return :leave_out
   if unclear_spawn(lines, matching) is some(at) {
-    return :refuse(BadLog { line: at + 1, message: Impossible.called_fail.message })
+    return :refuse(BadLog { line: at + 1, message: Unclear.called_fail.message })
   }
 
   if matching == first { return :keep(none) }

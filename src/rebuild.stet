@@ -6,14 +6,18 @@ import ./runs { Event, Failure, History, Run, Track, Verdict }
 
 pub data BadLog { line: Int?, message: Text }
 
-pub table Impossible | message: Str {
-  called_fail        | "a thread can't be called fail, since its events would read as failures"
-  unclear_fail       | "this reads both as a failure and as an event of a thread called fail, so reword it"
-  unclear_verdict    | "this line has no end, and a thread's number begins with it, so the log may be cut short"
-  unclear_comment    | "no earlier line spawns this thread. If a comment here or above reads as an event, reword it"
-  lock_is_held       | "another thread still holds this lock"
-  lock_not_held      | "this thread doesn't hold the lock"
-  unclear_reuse      | "this object was freed and had no new, so its number may have been reused. Log a new for each object that gets this number"
+// The log could be read in two ways.
+pub table Unclear | message: Str {
+  called_fail     | "a thread can't be called fail, since its events would read as failures"
+  failure         | "this reads both as a failure and as an event of a thread called fail, so reword it"
+  verdict         | "this line has no end, and a thread's number begins with it, so the log may be cut short"
+  comment         | "no earlier line spawns this thread. If a comment here or above reads as an event, reword it"
+  reuse           | "this object was freed and had no new, so its number may have been reused. Log a new for each object that gets this number"
+}
+
+pub table LockMisuse | message: Str {
+  already_held       | "another thread still holds this lock"
+  not_held           | "this thread doesn't hold the lock"
 }
 
 // `holds` has the holder once for each time that it has taken the lock, since locks may nest.
@@ -130,9 +134,10 @@ pub fn rebuild(edit catalog: Catalog, name: Str, log: [u8]) -> Run {
       message = match e {
         entries.Malformed(problem) => problem.message
         causes.Impossible(:unknown_thread) if rebuilder.causes.has_thread_starting("#") =>
-          Impossible.unclear_comment.message
+          Unclear.comment.message
         causes.Impossible(problem) => problem.message
-        Impossible(problem) => problem.message
+        Unclear(problem) => problem.message
+        LockMisuse(problem) => problem.message
       }
 
       fail BadLog { line: line_number, message }
@@ -146,7 +151,7 @@ pub fn rebuild(edit catalog: Catalog, name: Str, log: [u8]) -> Run {
 
   // A last line that has no end may be all that's left of an event.
   if verdict.line() == line_number and rebuilder.could_begin_event(verdict) {
-    fail BadLog { line: line_number, message: Impossible.unclear_verdict.message }
+    fail BadLog { line: line_number, message: Unclear.verdict.message }
   }
 
   rebuilder.into_run(name, verdict)
@@ -188,7 +193,7 @@ fn Rebuilder.read_line(edit self, edit catalog: Catalog, line_number: Int, line:
     :passed => @verdict = :passed(line_number)
     :failed(message) => {
       // No spawn gives the first thread's number away.
-      if @threads.is_empty() and entries.reads_as_event(line) { fail Impossible.unclear_fail }
+      if @threads.is_empty() and entries.reads_as_event(line) { fail Unclear.failure }
       @verdict = :failed(Failure { line: line_number, message })
     }
     :step(step) => @add_event(edit catalog, line_number, step)
@@ -214,7 +219,7 @@ fn Rebuilder.add_event(edit self, edit catalog: Catalog, line: Int, step: Step) 
   known = @object_used_by(step)
   event = @history.events.size
   source = @causes.add(step)
-  if step.action is :spawn and step.target == "fail" { fail Impossible.called_fail }
+  if step.action is :spawn and step.target == "fail" { fail Unclear.called_fail }
   if step.action is :recv and source is some(send) { @history.sends[event] = send }
 
   thread = @threads[@causes.order.thread_index_of(event)]
@@ -254,18 +259,18 @@ fn Rebuilder.object_used_by(self, step: Step) -> Size? {
   if step.action is :spawn | :join | :new { return none }
   index = try @object_numbers.get(step.target)
   object = @objects[index]
-  if object.is_freed and object.created_as is none { fail Impossible.unclear_reuse }
+  if object.is_freed and object.created_as is none { fail Unclear.reuse }
   index
 }
 
 // A lock forces no order, since either thread might have taken it first.
 fn Object.follow_lock(edit self, thread: ThreadId, action: Action) {
   if action is :lock {
-    if @holds.last() is some(holder) and holder != thread { fail Impossible.lock_is_held }
+    if @holds.last() is some(holder) and holder != thread { fail LockMisuse.already_held }
     @holds.push(thread)
   }
 
-  if action is :unlock and @holds.pop() != thread { fail Impossible.lock_not_held }
+  if action is :unlock and @holds.pop() != thread { fail LockMisuse.not_held }
 }
 
 fn Rebuilder.add_object(edit self, number: Str, created_as: ObjectId?) -> Size {

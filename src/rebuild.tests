@@ -91,16 +91,16 @@ test "other lines that begin with # are still comments" {
 
 test "a damaged line isn't skipped because its thread's number begins with #" {
   expect refusal("1 spawn #2; #2 peek x; pass") == "2: {entries.Malformed.unknown_action.message}"
-  expect refusal("#1 spawn #2; #3 read x; pass") == "2: {Impossible.unclear_comment.message}"
+  expect refusal("#1 spawn #2; #3 read x; pass") == "2: {Unclear.comment.message}"
 }
 
 test "a first comment that reads as an event is refused, with advice" {
-  expect refusal("# new run @ noon; 1 read x; pass") == "2: {Impossible.unclear_comment.message}"
+  expect refusal("# new run @ noon; 1 read x; pass") == "2: {Unclear.comment.message}"
 }
 
 test "a thread called fail is refused, and doesn't fail the run" {
-  expect refusal("1 spawn fail; fail read x @ p; pass") == "1: {Impossible.called_fail.message}"
-  expect refusal("fail spawn 2 @ p; 2 read x; pass") == "1: {Impossible.unclear_fail.message}"
+  expect refusal("1 spawn fail; fail read x @ p; pass") == "1: {Unclear.called_fail.message}"
+  expect refusal("fail spawn 2 @ p; 2 read x; pass") == "1: {Unclear.failure.message}"
 }
 
 test "a failure's message may read as an event, once the log has had one" {
@@ -112,7 +112,7 @@ test "a second @ doesn't change what's a comment or a failure" {
   expect refusal("# a @ b @ c; 1 read x; # read x @ b @ c; fail read x @ b @ c; 1 read x @ b @ c")
     == "accepted"
   expect refusal("#1 read x @ b @ c; pass") == "1: {entries.Malformed.second_at.message}"
-  expect refusal("fail read x @ b @ c; pass") == "1: {Impossible.unclear_fail.message}"
+  expect refusal("fail read x @ b @ c; pass") == "1: {Unclear.failure.message}"
 }
 
 test "a log that can't be a whole run is refused" {
@@ -142,9 +142,9 @@ test "messages arrive oldest first, unless they have ids" {
 test "a lock may nest, but has one holder" {
   start = "1 spawn 2; 1 lock m; 1 lock m; 1 unlock m"
   expect refusal("{start}; 1 unlock m; 2 lock m; pass") == "accepted"
-  expect refusal("{start}; 2 lock m") == "5: {Impossible.lock_is_held.message}"
-  expect refusal("{start}; 2 unlock m") == "5: {Impossible.lock_not_held.message}"
-  expect refusal("1 unlock m") == "1: {Impossible.lock_not_held.message}"
+  expect refusal("{start}; 2 lock m") == "5: {LockMisuse.already_held.message}"
+  expect refusal("{start}; 2 unlock m") == "5: {LockMisuse.not_held.message}"
+  expect refusal("1 unlock m") == "1: {LockMisuse.not_held.message}"
 }
 
 test "a message is received once, after it's sent" {
@@ -156,7 +156,7 @@ test "a message is received once, after it's sent" {
 test "any use of a freed object that had no new is refused, with advice" {
   action = each("read", "write", "free", "lock", "unlock", "send", "recv")
   start = each("1 read x; 1 free x", "1 free x; pass", "1 spawn 2; 2 free x")
-  expect refusal("{start}; 1 {action} x; pass") == "3: {Impossible.unclear_reuse.message}"
+  expect refusal("{start}; 1 {action} x; pass") == "3: {Unclear.reuse.message}"
 }
 
 test "a freed number may be a thread's or a message's, or come after the failure" {
@@ -176,11 +176,7 @@ test "a log is refused at the first use of a freed number that had no new" (
 
   lines = uses.map(((use, number)) => "1 {use.name} {number}; ").join("")
   expect refusal("{lines}pass")
-    == if first_bad is some(at) {
-      "{at + 1}: {Impossible.unclear_reuse.message}"
-    } else {
-      "accepted"
-    }
+    == if first_bad is some(at) { "{at + 1}: {Unclear.reuse.message}" } else { "accepted" }
 }
 
 const like_verdicts: List<Text> = [
@@ -202,13 +198,13 @@ test "a log that's cut anywhere before its verdict is refused" (seed: u64) {
 }
 
 test "a last line that may be the start of an event isn't a pass" {
-  expect refusal("1 spawn passenger; pass") == "2: {Impossible.unclear_verdict.message}"
+  expect refusal("1 spawn passenger; pass") == "2: {Unclear.verdict.message}"
   expect not run_of("1 spawn passenger @ p\npass\n").has_failed()
   expect rebuilt("1 spawn passenger; fail; pass").has_failed()
 }
 
 test "a last line that may be the start of an event isn't a failure" {
-  expect refusal("1 spawn failover; fail") == "2: {Impossible.unclear_verdict.message}"
+  expect refusal("1 spawn failover; fail") == "2: {Unclear.verdict.message}"
   expect run_of("1 spawn failover @ p\nfail\n").has_failed()
   expect rebuilt(each("1 spawn failover; fail why", "1 spawn passenger; fail")).has_failed()
 }
