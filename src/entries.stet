@@ -30,6 +30,10 @@ pub table Malformed | message: Str {
   second_at         | "the line has a second @, so it may be two events, or a number may have an @ in it"
 }
 
+// Stet's own limit on the size of a list, which every line in memory meets. A proof's lists have no
+// limit, so a spec function has to say this of a line before it passes that to ordinary code.
+pub const max_line_size = 1 << 48
+
 pub spec fn says_pass(line: [u8]) -> Bool { line.trim() == "pass".bytes }
 
 pub spec fn says_fail(line: [u8]) -> Bool {
@@ -53,7 +57,7 @@ spec fn is_ambiguous(line: [u8]) -> Bool {
 }
 
 pub spec fn spells(line: [u8], step: Step) -> Bool {
-  line.size <= 1 << 48
+  line.size <= max_line_size
     and not is_ambiguous(line)
     and parse_step(line) returns parsed
     and identical(parsed, step)
@@ -83,7 +87,8 @@ pub fn failure_message(line: [u8]) -> Text? {
   trimmed["fail".size..].trim().utf8_lossy()
 }
 
-// A second @ makes a line a bad event, and doesn't make it a comment or a failure.
+// Whether a line has the form of an event, even if it begins with # or fail. One with a second @
+// does too, so that it's refused as a bad event, and isn't taken for a comment or a failure.
 pub fn reads_as_event(line: [u8]) -> Bool {
   _ = split_step(line) catch _ { return false }
   true

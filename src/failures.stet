@@ -1,11 +1,13 @@
 // Picks out the runs that failed in one way, for --failure.
 import ./catalog { Catalog }
-import ./entries { failure_message, reads_as_event, says_fail, says_pass, split_step }
+import ./entries {
+  failure_message, max_line_size, reads_as_event, says_fail, says_pass, split_step,
+}
 import ./rebuild { BadLog, Unclear, is_failure_at, lines_of, rebuild, split_lines }
 import ./runs { Failure, LaterMatch, Run }
 
 spec fn says_fail_with(line: [u8], text: Str) -> Bool {
-  line.size <= 1 << 48 and failure_message(line) is some(message) and message.contains(text)
+  line.size <= max_line_size and failure_message(line) is some(message) and message.contains(text)
 }
 
 // Rebuilds a run that passed, or that has a failure whose message contains `text`, and returns none

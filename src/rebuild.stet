@@ -1,7 +1,9 @@
 // Rebuilds a run from its log. The log's own numbers for threads and objects go no further.
 import ./catalog { Catalog, ObjectId, Origin, PlaceId, Series, Target, ThreadId }
 import ./causes { Causes, is_order_of }
-import ./entries { Action, Step, failure_message, must_be_event, says_fail, says_pass, spells }
+import ./entries {
+  Action, Step, failure_message, max_line_size, must_be_event, says_fail, says_pass, spells,
+}
 import ./runs { Event, Failure, History, Run, Track, Verdict }
 
 pub data BadLog { line: Int?, message: Text }
@@ -63,7 +65,7 @@ spec fn is_transcript(events: [Event], steps: [Step], lines: [[u8]]) -> Bool {
 pub spec fn is_failure_at(failure: Failure, lines: [[u8]], at: Int?) -> Bool {
   at == failure.line - 1
     and lines.get(failure.line - 1) is some(line)
-    and line.size <= 1 << 48
+    and line.size <= max_line_size
     and failure_message(line) == failure.message
 }
 
@@ -308,7 +310,7 @@ data Reading { rebuilder: Rebuilder, catalog: Catalog }
 // What reading just these lines leads to, or none if one is refused.
 spec fn reading_of(catalog: Catalog, lines: [[u8]]) -> Reading? {
   line = lines.last() else return Reading { rebuilder: Rebuilder {}, catalog }
-  if lines.size > Int.max_value() or line.size > 1 << 48 { return none }
+  if lines.size > Int.max_value() or line.size > max_line_size { return none }
   (try reading_of(catalog, lines[..lines.size - 1])).after(lines.size, line)
 }
 
