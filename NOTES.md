@@ -26,8 +26,7 @@
 
 ## Other rules
 ### Files and logs
-- A file that's named twice counts once. A folder's subfolders aren't searched, and a link that leads
-  out of the folder is refused.
+- A file that's named twice counts once. A folder's subfolders aren't searched.
 - Every bad log is named, with its first bad line.
 - A log is bad if it has no verdict, if a thread acts before its spawn or after its join, if a lock is
   taken while another thread holds it or released by one that doesn't, or if a message is received that
